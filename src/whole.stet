@@ -1,0 +1,129 @@
+// Whole numbers of any size. Mixing rates soon outgrows 64 bits: today's date in nanoseconds,
+// counted at a rate that also suits 44,100 Hz audio, already does. Most numbers are small though,
+// and those are handled without allocating.
+
+import big
+
+type Form = small(Int) | large(Box<big.Integer>)
+
+pub type Whole { form: Form }
+  // Each number has just one form, so that == compares values.
+  claim if @form is :large(n) { not fits_int(n.value()) }
+
+Whole is Equal
+
+pub Whole is Shown {
+  fn text(self) -> Text {
+    match @form {
+      :small(n) => "{n}"
+      :large(n) => "{n}"
+    }
+  }
+}
+
+pub spec fn fits_int(n: Int) -> Bool { Int.min_value() <= n <= Int.max_value() }
+
+pub spec fn Whole.value(self) -> Int {
+  match @form {
+    :small(n) => n
+    :large(n) => n.value()
+  }
+}
+
+pub proof fn Whole.equals_by_value(self, other: Whole) {
+  claim (self == other) == (@value() == other.value())
+
+  if @form is :large(a) and other.form is :large(b) { a.equals_by_value(b) }
+}
+
+pub fn Whole.new(n: Int) -> Whole {
+  claim result.value() == n
+
+  Whole { form: :small(n) }
+}
+
+pub fn Whole.from_big(take n: big.Integer) -> Whole {
+  claim result.value() == n.value()
+
+  if n.to_int() is some(small) { Whole(small) } else { Whole { form: :large(Box.of(n)) } }
+}
+
+pub fn Whole.to_int(self) -> Int? {
+  claim if result is some(n) { n == @value() } else { not fits_int(@value()) }
+
+  if @form is :small(n) { n } else { none }
+}
+
+pub fn Whole.to_big(self) -> big.Integer {
+  claim result.value() == @value()
+
+  match @form {
+    :small(n) => big.Integer.from_int(n)
+    :large(n) => n
+  }
+}
+
+// Returns -1, 0 or 1.
+pub fn Whole.sign(self) -> Int {
+  claim result == if @value() < 0 { -1 } else if @value() == 0 { 0 } else { 1 }
+
+  match @form {
+    :small(n) => n.sign()
+    :large(n) => n.sign()
+  }
+}
+
+pub fn Whole.plus(self, other: Whole) -> Whole {
+  claim result.value() == @value() + other.value()
+
+  if @form is :small(a) and other.form is :small(b) and a.checked_add(b) is some(sum) {
+    return Whole(sum)
+  }
+
+  Whole.from_big(@to_big().add(other.to_big()))
+}
+
+pub fn Whole.minus(self, other: Whole) -> Whole {
+  claim result.value() == @value() - other.value()
+
+  if @form is :small(a) and other.form is :small(b) and a.checked_sub(b) is some(difference) {
+    return Whole(difference)
+  }
+
+  Whole.from_big(@to_big().sub(other.to_big()))
+}
+
+pub fn Whole.negated(self) -> Whole {
+  claim result.value() == -@value()
+
+  Whole(0).minus(self)
+}
+
+pub fn Whole.times(self, other: Whole) -> Whole {
+  claim result.value() == @value() * other.value()
+
+  if @form is :small(a) and other.form is :small(b) and a.checked_mul(b) is some(product) {
+    return Whole(product)
+  }
+
+  Whole.from_big(@to_big().mul(other.to_big()))
+}
+
+pub data Division { quotient: Whole, remainder: Whole }
+
+// Rounds toward negative infinity, so the remainder is never negative.
+pub fn Whole.divide(self, divisor: Whole) -> Division {
+  proved require divisor.value() > 0
+  claim result.quotient.value() * divisor.value() + result.remainder.value() == @value()
+  claim 0 <= result.remainder.value() < divisor.value()
+
+  if @form is :small(a) and divisor.form is :small(b) {
+    return Division { quotient: Whole(a.floor_div(b)), remainder: Whole(a.floor_mod(b)) }
+  }
+
+  division = @to_big().div_rem_floor(divisor.to_big()) else panic("the divisor is positive")
+  Division {
+    quotient: Whole.from_big(division.quotient),
+    remainder: Whole.from_big(division.remainder),
+  }
+}
