@@ -3,6 +3,7 @@
 // and those are handled without allocating.
 
 import big
+import /proofs/divisors
 
 type Form = small(Int) | large(Box<big.Integer>)
 
@@ -126,4 +127,43 @@ pub fn Whole.divide(self, divisor: Whole) -> Division {
     quotient: Whole.from_big(division.quotient),
     remainder: Whole.from_big(division.remainder),
   }
+}
+
+pub fn Whole.gcd(self, other: Whole) -> Whole {
+  proved require other.value() >= 0
+  claim result.value() == divisors.gcd(@value(), other.value())
+
+  var a = if @sign() < 0 { @negated() } else { copy self }, b = copy other
+  while b.sign() > 0 {
+    invariant a.value() >= 0 and b.value() >= 0
+    invariant divisors.gcd(a.value(), b.value()) == divisors.gcd(@value(), other.value())
+    decreases b.value()
+
+    if a.form is :small(x) and b.form is :small(y) { return Whole(small_gcd(x, y)) }
+    division = a.divide(b)
+    proof division_is_unique(
+      a.value(),
+      b.value(),
+      division.quotient.value(),
+      division.remainder.value(),
+    )
+    (a, b) = (b, division.remainder)
+  }
+
+  a
+}
+
+fn small_gcd(first: Int, second: Int) -> Int {
+  proved require first >= 0 and second >= 0
+  claim result == divisors.gcd(first, second)
+
+  var a = first, b = second
+  while b > 0 {
+    invariant a >= 0 and b >= 0 and divisors.gcd(a, b) == divisors.gcd(first, second)
+    decreases b
+
+    (a, b) = (b, a % b)
+  }
+
+  a
 }

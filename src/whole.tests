@@ -38,3 +38,8 @@ test "a product can be divided back" (a: Int, b: Int) {
     expect product.divide(Whole(b)) == Division { quotient: Whole(a), remainder: Whole(0) }
   }
 }
+
+test "the gcd agrees with std's, whatever factor the two numbers share" (a: i32, b: u32) {
+  factor = wide(each(edges).abs())
+  expect Whole(a).times(factor).gcd(Whole(b).times(factor)) == Whole(Int(a).gcd(b)).times(factor)
+}
