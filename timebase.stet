@@ -2,4 +2,10 @@
 
 pub module
 
-import ./src/whole
+import ./src/ratio
+import ./proofs/fraction
+
+pub type Fraction = fraction.Fraction
+
+pub type Ratio = ratio.Ratio
+pub type DivisionByZero = ratio.DivisionByZero

@@ -1,0 +1,174 @@
+// Exact fractions, which every time, rate and speed is made of.
+
+import big
+import /proofs/divisors
+import /proofs/fraction { Fraction, integer, quotient }
+import ./whole { Whole }
+
+// A fraction of any size. It's kept in lowest terms, so == compares values.
+pub type Ratio { top: Whole, bottom: Whole }
+  claim @bottom.value() > 0 and divisors.gcd(@top.value(), @bottom.value()) == 1
+
+Ratio is Equal
+
+pub Ratio is Shown {
+  fn text(self) -> Text {
+    if @bottom == Whole(1) { "{@top}" } else { "{@top}/{@bottom}" }
+  }
+}
+
+pub data DivisionByZero {}
+
+pub DivisionByZero is Shown {
+  fn text(self) -> Text { "can't divide by zero" }
+}
+
+pub spec fn Ratio.value(self) -> Fraction {
+  claim divisors.gcd(result.top, result.bottom) == 1
+
+  Fraction { top: @top.value(), bottom: @bottom.value() }
+}
+
+pub proof fn Ratio.equals_by_value(self, other: Ratio) {
+  claim (self == other) == @value().same_as(other.value())
+
+  @top.equals_by_value(other.top)
+  @bottom.equals_by_value(other.bottom)
+  if @value().same_as(other.value()) {
+    (a, b) = (@value(), other.value())
+    up = divisors.scale_from_lowest(a.top, a.bottom, b.top, b.bottom)
+    down = divisors.scale_from_lowest(b.top, b.bottom, a.top, a.bottom)
+    prove up == 1
+  }
+}
+
+pub fn Ratio.new(numerator: Int, denominator: Int) -> Ratio fails DivisionByZero {
+  claim fails == (denominator == 0)
+  claim if succeeds { result.value().same_as(quotient(numerator, denominator)) }
+
+  if denominator == 0 { fail DivisionByZero {} }
+  reduced(Whole(numerator), Whole(denominator))
+}
+
+pub fn Ratio.from_int(n: Int) -> Ratio {
+  claim result.value() == integer(n)
+
+  Ratio.from_whole(Whole(n))
+}
+
+pub fn Ratio.from_big(take n: big.Integer) -> Ratio {
+  claim result.value() == integer(n.value())
+
+  Ratio.from_whole(Whole.from_big(n))
+}
+
+internal fn Ratio.from_whole(take n: Whole) -> Ratio {
+  claim result.value() == integer(n.value())
+
+  proof divisors.coprime_by_weights(n.value(), 1, 0, 1)
+  Ratio { top: n, bottom: Whole(1) }
+}
+
+fn reduced(top: Whole, bottom: Whole) -> Ratio {
+  proved require bottom.value() != 0
+  claim result.value().same_as(quotient(top.value(), bottom.value()))
+
+  if bottom.sign() < 0 {
+    lowest_terms(top.negated(), bottom.negated())
+  } else {
+    lowest_terms(top, bottom)
+  }
+}
+
+fn lowest_terms(top: Whole, bottom: Whole) -> Ratio {
+  proved require bottom.value() > 0
+  claim result.value().same_as(quotient(top.value(), bottom.value()))
+
+  factor = top.gcd(bottom)
+  new_top = top.divide(factor)
+  new_bottom = bottom.divide(factor)
+  proof {
+    parts = divisors.cofactors(top.value(), bottom.value())
+    divisors.cofactors_are_coprime(top.value(), bottom.value())
+    divisors.one_quotient(
+      factor.value(),
+      parts.x,
+      0,
+      new_top.quotient.value(),
+      new_top.remainder.value(),
+    )
+    divisors.one_quotient(
+      factor.value(),
+      parts.y,
+      0,
+      new_bottom.quotient.value(),
+      new_bottom.remainder.value(),
+    )
+  }
+
+  Ratio { top: new_top.quotient, bottom: new_bottom.quotient }
+}
+
+// The numerator in lowest terms, which has the sign.
+pub fn Ratio.numerator(self) -> big.Integer {
+  claim result.value() == @value().top
+
+  @top.to_big()
+}
+
+// The denominator in lowest terms, which is positive.
+pub fn Ratio.denominator(self) -> big.Integer {
+  claim result.value() == @value().bottom
+
+  @bottom.to_big()
+}
+
+// Returns -1, 0 or 1.
+pub fn Ratio.sign(self) -> Int {
+  claim result == @value().order(integer(0))
+
+  @top.sign()
+}
+
+// Returns -1, 0 or 1, as this is less than, equal to or greater than the other.
+pub fn Ratio.compare(self, other: Ratio) -> Int {
+  claim result == @value().order(other.value())
+
+  @top.times(other.bottom).minus(other.top.times(@bottom)).sign()
+}
+
+pub fn Ratio.plus(self, other: Ratio) -> Ratio {
+  claim result.value().same_as(@value().plus(other.value()))
+
+  top = @top.times(other.bottom).plus(other.top.times(@bottom))
+  lowest_terms(top, @bottom.times(other.bottom))
+}
+
+pub fn Ratio.minus(self, other: Ratio) -> Ratio {
+  claim result.value().same_as(@value().minus(other.value()))
+
+  top = @top.times(other.bottom).minus(other.top.times(@bottom))
+  lowest_terms(top, @bottom.times(other.bottom))
+}
+
+pub fn Ratio.times(self, other: Ratio) -> Ratio {
+  claim result.value().same_as(@value().times(other.value()))
+
+  lowest_terms(@top.times(other.top), @bottom.times(other.bottom))
+}
+
+pub fn Ratio.divided_by(self, other: Ratio) -> Ratio fails DivisionByZero {
+  claim fails == (other.value().top == 0)
+  claim if succeeds { result.value().same_as(@value().over(other.value())) }
+
+  if other.sign() == 0 { fail DivisionByZero {} }
+  @over(other)
+}
+
+// Divides by something that can't be zero, such as a rate.
+internal fn Ratio.over(self, other: Ratio) -> Ratio {
+  proved require other.value().top != 0
+  claim result.value().same_as(@value().over(other.value()))
+
+  reduced(@top.times(other.bottom), @bottom.times(other.top))
+}

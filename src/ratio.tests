@@ -1,0 +1,36 @@
+test "a ratio is kept in lowest terms, with its sign on top" {
+  expect "{Ratio(6, -4)}" == "-3/2"
+  expect "{Ratio(-6, -3)}" == "2"
+  expect Ratio(0, -5) == Ratio.from_int(0)
+  expect Ratio(6, -4).numerator().to_int() == -3 and Ratio(6, -4).denominator().to_int() == 2
+  expect "{Ratio(Int.min_value(), -1)}" == "9223372036854775808"
+}
+
+test "nothing can be divided by zero" {
+  expect Ratio(1, 0) fails DivisionByZero {}
+  expect Ratio(1, 2).divided_by(Ratio(0, 3)) fails DivisionByZero {}
+}
+
+test "a half and a third" {
+  (half, third) = (Ratio(1, 2), Ratio(1, 3))
+  expect half.plus(third) == Ratio(5, 6)
+  expect third.minus(half) == Ratio(-1, 6)
+  expect half.times(third) == Ratio(1, 6)
+  expect half.divided_by(Ratio(-1, 3)) == Ratio(-3, 2)
+  expect half.compare(third) == 1 and third.compare(half) == -1 and half.compare(Ratio(2, 4)) == 0
+}
+
+type Nonzero = Int where it != 0
+
+test "each operation can be undone, however large it gets" (
+  a: Int,
+  b: Nonzero,
+  c: Nonzero,
+  d: Nonzero,
+) {
+  (x, y) = (Ratio(a, b), Ratio(c, d))
+  expect x.plus(y).minus(y) == x
+  expect x.times(y).divided_by(y) == x
+  expect x.plus(y).compare(x) == y.sign()
+  expect x.times(Ratio.from_big(x.denominator())) == Ratio.from_big(x.numerator())
+}
