@@ -24,27 +24,19 @@ pub DivisionByZero is Shown {
 }
 
 pub spec fn Ratio.value(self) -> Fraction {
-  claim divisors.gcd(result.top, result.bottom) == 1
-
   Fraction { top: @top.value(), bottom: @bottom.value() }
 }
 
 pub proof fn Ratio.equals_by_value(self, other: Ratio) {
-  claim (self == other) == @value().same_as(other.value())
+  claim (self == other) == (@value() == other.value())
 
   @top.equals_by_value(other.top)
   @bottom.equals_by_value(other.bottom)
-  if @value().same_as(other.value()) {
-    (a, b) = (@value(), other.value())
-    up = divisors.scale_from_lowest(a.top, a.bottom, b.top, b.bottom)
-    down = divisors.scale_from_lowest(b.top, b.bottom, a.top, a.bottom)
-    prove up == 1
-  }
 }
 
 pub fn Ratio.new(numerator: Int, denominator: Int) -> Ratio fails DivisionByZero {
   claim fails == (denominator == 0)
-  claim if succeeds { result.value().same_as(quotient(numerator, denominator)) }
+  claim if succeeds { result.value() == quotient(numerator, denominator) }
 
   if denominator == 0 { fail DivisionByZero {} }
   reduced(Whole(numerator), Whole(denominator))
@@ -71,7 +63,7 @@ internal fn Ratio.from_whole(take n: Whole) -> Ratio {
 
 fn reduced(top: Whole, bottom: Whole) -> Ratio {
   proved require bottom.value() != 0
-  claim result.value().same_as(quotient(top.value(), bottom.value()))
+  claim result.value() == quotient(top.value(), bottom.value())
 
   if bottom.sign() < 0 {
     lowest_terms(top.negated(), bottom.negated())
@@ -82,7 +74,7 @@ fn reduced(top: Whole, bottom: Whole) -> Ratio {
 
 fn lowest_terms(top: Whole, bottom: Whole) -> Ratio {
   proved require bottom.value() > 0
-  claim result.value().same_as(quotient(top.value(), bottom.value()))
+  claim result.value() == quotient(top.value(), bottom.value())
 
   factor = top.gcd(bottom)
   new_top = top.divide(factor)
@@ -138,28 +130,28 @@ pub fn Ratio.compare(self, other: Ratio) -> Int {
 }
 
 pub fn Ratio.plus(self, other: Ratio) -> Ratio {
-  claim result.value().same_as(@value().plus(other.value()))
+  claim result.value() == @value().plus(other.value())
 
   top = @top.times(other.bottom).plus(other.top.times(@bottom))
   lowest_terms(top, @bottom.times(other.bottom))
 }
 
 pub fn Ratio.minus(self, other: Ratio) -> Ratio {
-  claim result.value().same_as(@value().minus(other.value()))
+  claim result.value() == @value().minus(other.value())
 
   top = @top.times(other.bottom).minus(other.top.times(@bottom))
   lowest_terms(top, @bottom.times(other.bottom))
 }
 
 pub fn Ratio.times(self, other: Ratio) -> Ratio {
-  claim result.value().same_as(@value().times(other.value()))
+  claim result.value() == @value().times(other.value())
 
   lowest_terms(@top.times(other.top), @bottom.times(other.bottom))
 }
 
 pub fn Ratio.divided_by(self, other: Ratio) -> Ratio fails DivisionByZero {
   claim fails == (other.value().top == 0)
-  claim if succeeds { result.value().same_as(@value().over(other.value())) }
+  claim if succeeds { result.value() == @value().over(other.value()) }
 
   if other.sign() == 0 { fail DivisionByZero {} }
   @over(other)
@@ -168,7 +160,7 @@ pub fn Ratio.divided_by(self, other: Ratio) -> Ratio fails DivisionByZero {
 // Divides by something that can't be zero, such as a rate.
 internal fn Ratio.over(self, other: Ratio) -> Ratio {
   proved require other.value().top != 0
-  claim result.value().same_as(@value().over(other.value()))
+  claim result.value() == @value().over(other.value())
 
   reduced(@top.times(other.bottom), @bottom.times(other.top))
 }
