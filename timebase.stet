@@ -2,6 +2,8 @@
 
 pub module
 
+import ./src/length
+import ./src/rate
 import ./src/ratio
 import ./proofs/fraction
 
@@ -9,3 +11,7 @@ pub type Fraction = fraction.Fraction
 
 pub type Ratio = ratio.Ratio
 pub type DivisionByZero = ratio.DivisionByZero
+
+pub type Rate = rate.Rate
+pub type InvalidRate = rate.InvalidRate
+pub type Length = length.Length

@@ -1,0 +1,67 @@
+// The usual laws of arithmetic, for fractions. Each is proved by putting both sides over a common
+// denominator.
+
+import ./divisors
+import ./fraction { Fraction, integer, is_quotient, quotient }
+
+proof fn as_quotient(a: Fraction) {
+  claim a == quotient(a.top, a.bottom)
+
+  is_quotient(a, a.top, a.bottom)
+}
+
+proof fn equal_quotients(a: Int, b: Int, c: Int, d: Int) {
+  require b != 0, d != 0, a * d == c * b
+  claim quotient(a, b) == quotient(c, d)
+
+  x = quotient(a, b)
+  divisors.cancel(x.top * d, c * x.bottom, b)
+  is_quotient(x, c, d)
+}
+
+// The four operations give the same answers on fractions that aren't in lowest terms.
+proof fn combine(x: Fraction, a: Int, b: Int, y: Fraction, c: Int, d: Int) {
+  require b != 0, d != 0, x == quotient(a, b), y == quotient(c, d)
+  claim x.plus(y) == quotient(a * d + c * b, b * d)
+  claim x.minus(y) == quotient(a * d - c * b, b * d)
+  claim x.times(y) == quotient(a * c, b * d)
+  claim if c != 0 { y.top != 0 and x.over(y) == quotient(a * d, b * c) }
+
+  equal_quotients(x.top * y.bottom + y.top * x.bottom, x.bottom * y.bottom, a * d + c * b, b * d)
+  equal_quotients(x.top * y.bottom - y.top * x.bottom, x.bottom * y.bottom, a * d - c * b, b * d)
+  equal_quotients(x.top * y.top, x.bottom * y.bottom, a * c, b * d)
+  if c != 0 {
+    equal_quotients(x.top * y.bottom, x.bottom * y.top, a * d, b * c)
+  }
+}
+
+pub proof fn adding_is_undone(a: Fraction, b: Fraction) {
+  claim a.plus(b).minus(b) == a and a.minus(b).plus(b) == a
+
+  as_quotient(b)
+  (left, right, bottom) = (a.top * b.bottom, b.top * a.bottom, a.bottom * b.bottom)
+  combine(a.plus(b), left + right, bottom, b, b.top, b.bottom)
+  is_quotient(a, (left + right) * b.bottom - b.top * bottom, bottom * b.bottom)
+  combine(a.minus(b), left - right, bottom, b, b.top, b.bottom)
+  is_quotient(a, (left - right) * b.bottom + b.top * bottom, bottom * b.bottom)
+}
+
+pub proof fn integers_add(a: Int, b: Int) {
+  claim integer(a).plus(integer(b)) == integer(a + b)
+  claim integer(a).minus(integer(b)) == integer(a - b)
+
+  as_quotient(integer(a + b))
+  as_quotient(integer(a - b))
+}
+
+pub proof fn over_distributes(a: Fraction, b: Fraction, c: Fraction) {
+  require c.top != 0
+  claim a.plus(b).over(c) == a.over(c).plus(b.over(c))
+
+  as_quotient(c)
+  (top, bottom) = (a.top * b.bottom + b.top * a.bottom, a.bottom * b.bottom)
+  (p, q, r, s) = (a.top * c.bottom, a.bottom * c.top, b.top * c.bottom, b.bottom * c.top)
+  combine(a.plus(b), top, bottom, c, c.top, c.bottom)
+  combine(a.over(c), p, q, b.over(c), r, s)
+  equal_quotients(top * c.bottom, bottom * c.top, p * s + r * q, q * s)
+}

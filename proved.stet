@@ -1,0 +1,32 @@
+// Laws about several calls together. Each function makes the calls, and is proved to return true.
+// This file is only here for its proofs, and the package's users can't import it.
+
+import ./proofs/algebra
+import ./proofs/fraction { integer }
+import ./src/length { Length }
+import ./src/rate { Rate }
+
+pub fn equality_agrees_with_compare(a: Length, b: Length) -> Bool {
+  claim result
+
+  proof a.seconds.equals_by_value(b.seconds)
+  proof fraction.lowest_terms_are_unique(a.value(), b.value())
+  (a == b) == (a.compare(b) == 0)
+}
+
+// Converting the parts and adding them is the same as converting the total.
+pub fn adding_never_drifts(a: Int, b: Int, total: Int, rate: Rate) -> Bool {
+  proved require total == a + b
+  claim result
+
+  proof algebra.integers_add(a, b)
+  proof algebra.over_distributes(integer(a), integer(b), rate.value())
+  Length(a, rate).plus(Length(b, rate)).compare(Length(total, rate)) == 0
+}
+
+pub fn subtracting_undoes_adding(a: Length, b: Length) -> Bool {
+  claim result
+
+  proof algebra.adding_is_undone(a.value(), b.value())
+  a.plus(b).minus(b).compare(a) == 0
+}
