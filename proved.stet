@@ -5,6 +5,7 @@ import ./proofs/algebra
 import ./proofs/fraction { integer }
 import ./src/length { Length }
 import ./src/rate { Rate }
+import ./src/rounding { Rounding }
 
 pub fn equality_agrees_with_compare(a: Length, b: Length) -> Bool {
   claim result
@@ -29,4 +30,28 @@ pub fn subtracting_undoes_adding(a: Length, b: Length) -> Bool {
 
   proof algebra.adding_is_undone(a.value(), b.value())
   a.plus(b).minus(b).compare(a) == 0
+}
+
+// An exact count is never refused.
+pub fn a_count_comes_back(count: Int, rate: Rate) -> Bool {
+  claim succeeds and result
+
+  proof algebra.scaling_is_undone(integer(count), rate.value())
+  Length(count, rate).count(rate) == count
+}
+
+pub fn a_count_loses_nothing(length: Length, rate: Rate) -> Bool {
+  claim if succeeds { result }
+
+  proof algebra.scaling_is_undone(length.value(), rate.value())
+  Length(length.count(rate), rate).compare(length) == 0
+}
+
+pub fn rounding_says_when_it_moved(length: Length, rate: Rate, rounding: Rounding) -> Bool {
+  claim if succeeds { result }
+
+  answer = length.round(rate, rounding)
+  moved = Length(answer.count, rate)
+  proof algebra.difference_has_the_order(moved.value(), length.value())
+  answer.is_exact() == (moved.compare(length) == 0)
 }

@@ -5,6 +5,7 @@ pub module
 import ./src/length
 import ./src/rate
 import ./src/ratio
+import ./src/rounding
 import ./proofs/fraction
 
 pub type Fraction = fraction.Fraction
@@ -15,3 +16,8 @@ pub type DivisionByZero = ratio.DivisionByZero
 pub type Rate = rate.Rate
 pub type InvalidRate = rate.InvalidRate
 pub type Length = length.Length
+
+pub type Rounding = rounding.Rounding
+pub type Rounded = length.Rounded
+pub type Inexact = rounding.Inexact
+pub type TooLarge = rounding.TooLarge

@@ -65,3 +65,22 @@ pub proof fn over_distributes(a: Fraction, b: Fraction, c: Fraction) {
   combine(a.over(c), p, q, b.over(c), r, s)
   equal_quotients(top * c.bottom, bottom * c.top, p * s + r * q, q * s)
 }
+
+pub proof fn scaling_is_undone(a: Fraction, b: Fraction) {
+  require b.top != 0
+  claim a.times(b).over(b) == a and a.over(b).times(b) == a
+
+  as_quotient(b)
+  combine(a.times(b), a.top * b.top, a.bottom * b.bottom, b, b.top, b.bottom)
+  is_quotient(a, a.top * b.top * b.bottom, a.bottom * b.bottom * b.top)
+  combine(a.over(b), a.top * b.bottom, a.bottom * b.top, b, b.top, b.bottom)
+  is_quotient(a, a.top * b.bottom * b.top, a.bottom * b.top * b.bottom)
+}
+
+pub proof fn difference_has_the_order(a: Fraction, b: Fraction) {
+  claim a.minus(b).order(integer(0)) == a.order(b)
+  claim (a.minus(b) == integer(0)) == (a == b)
+
+  fraction.lowest_terms_are_unique(a, b)
+  fraction.lowest_terms_are_unique(a.minus(b), integer(0))
+}

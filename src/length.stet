@@ -1,6 +1,8 @@
 import /proofs/fraction { Fraction, integer }
 import ./rate { Rate }
 import ./ratio { Ratio }
+import ./rounding { Inexact, Rounding, TooLarge, exact_count, round, rounded, to_count }
+import ./whole { fits_int }
 
 // An exact duration, which may be negative. It doesn't remember the rate that it was counted in, so
 // 24 frames at 24 fps == 48,000 samples at 48 kHz.
@@ -56,4 +58,48 @@ pub fn Length.times(self, factor: Ratio) -> Length {
   claim result.value() == @value().times(factor.value())
 
   Length { seconds: @seconds.times(factor) }
+}
+
+// Exactly how many ticks this lasts, with any fraction of a tick.
+pub fn Length.ticks(self, rate: Rate) -> Ratio {
+  claim result.value() == @value().times(rate.value())
+
+  @seconds.times(rate.per_second)
+}
+
+// How many ticks this lasts, if that's a whole number.
+pub fn Length.count(self, rate: Rate) -> Int fails Inexact | TooLarge {
+  spec ticks = @value().times(rate.value())
+
+  claim (fails Inexact) == not ticks.is_integer()
+  claim succeeds == (ticks.is_integer() and fits_int(ticks.top))
+  claim if succeeds { integer(result) == ticks }
+
+  exact_count(@ticks(rate))
+}
+
+// A whole count, and how far rounding moved the time to get it. The error is the rounded time minus
+// the true one, so it's positive if the count was rounded up.
+pub data Rounded { count: Int, error: Length }
+
+pub fn Rounded.is_exact(self) -> Bool {
+  claim result == (@error.value() == integer(0))
+
+  proof fraction.lowest_terms_are_unique(@error.value(), integer(0))
+  @error.seconds.sign() == 0
+}
+
+// How many ticks this lasts, rounded to a whole number. Adding up rounded lengths drifts, so add
+// first and round last, or snap spans.
+pub fn Length.round(self, rate: Rate, rounding: Rounding) -> Rounded fails TooLarge {
+  spec ticks = @value().times(rate.value())
+
+  claim succeeds == fits_int(rounded(ticks, rounding))
+  claim if succeeds {
+    result.count == rounded(ticks, rounding)
+      and result.error.value() == integer(result.count).over(rate.value()).minus(@value())
+  }
+
+  count = to_count(round(@ticks(rate), rounding))
+  Rounded { count, error: Length(count, rate).minus(self) }
 }

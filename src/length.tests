@@ -22,3 +22,42 @@ test "adding a frame at a time doesn't drift" {
   for _ in 0..30_000 { total = total.plus(Length(1, ntsc)) }
   expect total == Length(1001, Rate(1))
 }
+
+test "a count is given only when it's exact" {
+  expect Length(5, ntsc).count(audio) == 8008
+  expect Length(-2000, audio).count(film) == -1
+  expect Length(1, ntsc).count(audio) fails Inexact { ticks: Ratio(8008, 5) }
+  expect "{Inexact { ticks: Ratio(8008, 5) }}" == "8008/5 isn't a whole number of ticks"
+}
+
+test "rounding says how far it moved" {
+  frame = Length(1, ntsc)
+  expect frame.round(audio, :floor) == Rounded { count: 1601, error: Length(-1, Rate(80_000)) }
+  expect frame.round(audio, :ceiling) == Rounded { count: 1602, error: Length(1, Rate(120_000)) }
+  expect frame.round(audio, :nearest).count == 1602
+  expect not frame.round(audio, each(Rounding.all)).is_exact()
+  expect Length(5, ntsc).round(audio, each(Rounding.all)).is_exact()
+}
+
+fn quarters_rounded(quarters: Int, rounding: Rounding) -> Int {
+  Length(quarters, Rate(4)).round(Rate(1), rounding).count
+}
+
+test "rounding goes the same way on both sides of zero" {
+  quarters = [-4, -3, -2, -1, 0, 1, 2, 3, 4]
+  expect quarters.map(n => quarters_rounded(n, :floor)) == [-1, -1, -1, -1, 0, 0, 0, 0, 1]
+  expect quarters.map(n => quarters_rounded(n, :ceiling)) == [-1, 0, 0, 0, 0, 1, 1, 1, 1]
+  expect quarters.map(n => quarters_rounded(n, :nearest)) == [-1, -1, 0, 0, 0, 0, 1, 1, 1]
+}
+
+test "a count that's too large for an Int is refused, and still reported" {
+  longest = Length(Int.max_value(), ntsc)
+  expect longest.count(ntsc) == Int.max_value()
+  expect Length(Int.min_value(), ntsc).count(ntsc) == Int.min_value()
+
+  too_large = TooLarge { count: Ratio(Int.min_value(), -1).numerator() }
+  expect longest.plus(Length(1, ntsc)).count(ntsc) fails TooLarge(e) and e == too_large
+  expect longest.plus(Length(1, audio)).round(ntsc, :floor).count == Int.max_value()
+  expect longest.plus(Length(1, audio)).round(ntsc, :ceiling) fails TooLarge(e) and e == too_large
+  expect "{too_large}" == "9223372036854775808 ticks is too many for an Int"
+}

@@ -6,7 +6,7 @@ import /proofs/fraction { Fraction, integer, quotient }
 import ./whole { Whole }
 
 // A fraction of any size. It's kept in lowest terms, so == compares values.
-pub type Ratio { top: Whole, bottom: Whole }
+pub type Ratio { internal readonly top: Whole, internal readonly bottom: Whole }
   claim @bottom.value() > 0 and divisors.gcd(@top.value(), @bottom.value()) == 1
 
 Ratio is Equal
