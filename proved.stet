@@ -55,3 +55,13 @@ pub fn rounding_says_when_it_moved(length: Length, rate: Rate, rounding: Roundin
   proof algebra.difference_has_the_order(moved.value(), length.value())
   answer.is_exact() == (moved.compare(length) == 0)
 }
+
+// The claim on Rate.common is about one tick of each rate, and so it covers every count.
+pub fn a_common_rate_counts_both(count: Int, a: Rate, b: Rate) -> Bool {
+  claim result
+
+  common = a.common(b)
+  proof algebra.whole_ticks_stay_whole(count, a.value(), common.value())
+  proof algebra.whole_ticks_stay_whole(count, b.value(), common.value())
+  [a, b].all(rate => Length(count, rate).ticks(common).denominator().to_int() == 1)
+}

@@ -84,3 +84,44 @@ pub proof fn difference_has_the_order(a: Fraction, b: Fraction) {
   fraction.lowest_terms_are_unique(a, b)
   fraction.lowest_terms_are_unique(a.minus(b), integer(0))
 }
+
+pub proof fn product_is_integer(a: Fraction, b: Fraction, n: Int) {
+  claim (a.times(b) == integer(n)) == (a.top * b.top == n * a.bottom * b.bottom)
+
+  if a.top * b.top == n * a.bottom * b.bottom {
+    is_quotient(integer(n), a.top * b.top, a.bottom * b.bottom)
+  }
+}
+
+pub proof fn integers_multiply(a: Int, b: Int) {
+  claim integer(a).times(integer(b)) == integer(a * b)
+
+  product_is_integer(integer(a), integer(b), a * b)
+}
+
+pub proof fn times_regroups(a: Fraction, b: Fraction, c: Fraction) {
+  claim a.times(b).times(c) == a.times(b.times(c))
+
+  as_quotient(a)
+  as_quotient(c)
+  combine(a.times(b), a.top * b.top, a.bottom * b.bottom, c, c.top, c.bottom)
+  combine(a, a.top, a.bottom, b.times(c), b.top * c.top, b.bottom * c.bottom)
+}
+
+pub proof fn over_is_times_inverse(a: Fraction, b: Fraction) {
+  require b.top != 0
+  claim a.over(b) == a.times(integer(1).over(b))
+
+  as_quotient(a)
+  combine(a, a.top, a.bottom, integer(1).over(b), b.bottom, b.top)
+}
+
+pub proof fn whole_ticks_stay_whole(count: Int, rate: Fraction, other: Fraction) {
+  require rate.top != 0, integer(1).over(rate).times(other).is_integer()
+  claim integer(count).over(rate).times(other).is_integer()
+
+  tick = integer(1).over(rate)
+  over_is_times_inverse(integer(count), rate)
+  times_regroups(integer(count), tick, other)
+  integers_multiply(count, tick.times(other).top)
+}

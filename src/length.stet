@@ -1,4 +1,5 @@
 import /proofs/fraction { Fraction, integer }
+import ./common_rate { is_slowest }
 import ./rate { Rate }
 import ./ratio { Ratio }
 import ./rounding { Inexact, Rounding, TooLarge, exact_count, round, rounded, to_count }
@@ -102,4 +103,14 @@ pub fn Length.round(self, rate: Rate, rounding: Rounding) -> Rounded fails TooLa
 
   count = to_count(round(@ticks(rate), rounding))
   Rounded { count, error: Length(count, rate).minus(self) }
+}
+
+// The slowest rate at which these two lengths are whole numbers of ticks. It's none only if both
+// are zero, since then every rate would do, and none is the slowest.
+pub fn Length.common_rate(self, other: Length) -> Rate? {
+  claim (result is none) == (@value().top == 0 and other.value().top == 0)
+  claim if result is some(rate) { is_slowest(rate.value(), @value(), other.value()) }
+
+  if @seconds.sign() == 0 and other.seconds.sign() == 0 { return none }
+  Rate.counting(@seconds, other.seconds)
 }

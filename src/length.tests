@@ -61,3 +61,12 @@ test "a count that's too large for an Int is refused, and still reported" {
   expect longest.plus(Length(1, audio)).round(ntsc, :ceiling) fails TooLarge(e) and e == too_large
   expect "{too_large}" == "9223372036854775808 ticks is too many for an Int"
 }
+
+test "two lengths may need a slower rate than their rates do" {
+  expect Length(24, film).common_rate(Length(25, Rate(25))) == Rate(1)
+  expect Length(1, film).common_rate(Length(1, Rate(25))) == Rate(600)
+  expect Length(-96, film).common_rate(Length(-6, Rate(1))) == Rate(1, 2)
+  expect Length.zero().common_rate(Length(2, ntsc)) == Rate(15_000, 1001)
+  expect Length(2, ntsc).common_rate(Length.zero()) == Rate(15_000, 1001)
+  expect Length.zero().common_rate(Length.zero()) is none
+}

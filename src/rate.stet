@@ -1,4 +1,5 @@
 import /proofs/fraction { Fraction, integer, quotient }
+import ./common_rate { is_slowest, slowest_rate }
 import ./ratio { Ratio }
 
 // How fast something ticks. Equal rates are == however they were written.
@@ -41,4 +42,32 @@ pub fn Rate.from_ratio(take per_second: Ratio) -> Rate fails InvalidRate {
 
   if per_second.sign() <= 0 { fail InvalidRate {} }
   Rate { per_second }
+}
+
+// How many seconds one tick lasts.
+pub spec fn Rate.period(self) -> Fraction {
+  claim result.top > 0
+
+  integer(1).over(@value())
+}
+
+internal fn Rate.tick_seconds(self) -> Ratio {
+  claim result.value() == @period()
+
+  Ratio.from_int(1).over(@per_second)
+}
+
+// The slowest rate at which any count at either rate is a whole number of ticks.
+pub fn Rate.common(self, other: Rate) -> Rate {
+  claim is_slowest(result.value(), @period(), other.period())
+
+  Rate.counting(@tick_seconds(), other.tick_seconds())
+}
+
+// The slowest rate that counts both of these numbers of seconds exactly.
+internal fn Rate.counting(a: Ratio, b: Ratio) -> Rate {
+  proved require a.value().top != 0 or b.value().top != 0
+  claim is_slowest(result.value(), a.value(), b.value())
+
+  Rate { per_second: slowest_rate(a, b) }
 }

@@ -100,6 +100,12 @@ pub fn Whole.negated(self) -> Whole {
   Whole(0).minus(self)
 }
 
+pub fn Whole.abs(self) -> Whole {
+  claim result.value() == max(@value(), -@value())
+
+  if @sign() < 0 { @negated() } else { self }
+}
+
 pub fn Whole.times(self, other: Whole) -> Whole {
   claim result.value() == @value() * other.value()
 
@@ -133,7 +139,7 @@ pub fn Whole.gcd(self, other: Whole) -> Whole {
   proved require other.value() >= 0
   claim result.value() == divisors.gcd(@value(), other.value())
 
-  var a = if @sign() < 0 { @negated() } else { copy self }, b = copy other
+  var a = @abs(), b = copy other
   while b.sign() > 0 {
     invariant a.value() >= 0 and b.value() >= 0
     invariant divisors.gcd(a.value(), b.value()) == divisors.gcd(@value(), other.value())
