@@ -2,6 +2,7 @@
 
 pub module
 
+import ./src/instant
 import ./src/length
 import ./src/rate
 import ./src/ratio
@@ -16,6 +17,7 @@ pub type DivisionByZero = ratio.DivisionByZero
 pub type Rate = rate.Rate
 pub type InvalidRate = rate.InvalidRate
 pub type Length = length.Length
+pub type Instant = instant.Instant
 
 pub type Rounding = rounding.Rounding
 pub type Rounded = length.Rounded
