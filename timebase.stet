@@ -7,6 +7,7 @@ import ./src/length
 import ./src/rate
 import ./src/ratio
 import ./src/rounding
+import ./src/span
 import ./proofs/fraction
 
 pub type Fraction = fraction.Fraction
@@ -18,6 +19,8 @@ pub type Rate = rate.Rate
 pub type InvalidRate = rate.InvalidRate
 pub type Length = length.Length
 pub type Instant = instant.Instant
+pub type Span = span.Span
+pub type EndsBeforeStart = span.EndsBeforeStart
 
 pub type Rounding = rounding.Rounding
 pub type Rounded = length.Rounded

@@ -125,3 +125,41 @@ pub proof fn whole_ticks_stay_whole(count: Int, rate: Fraction, other: Fraction)
   times_regroups(integer(count), tick, other)
   integers_multiply(count, tick.times(other).top)
 }
+
+pub proof fn order_is_transitive(a: Fraction, b: Fraction) {
+  claim every x: Fraction {
+    if x.below(a) and a.at_most(b) { x.below(b) }
+  }
+
+  claim every x: Fraction {
+    if x.below(b) and b.at_most(a) { x.below(a) }
+  }
+}
+
+// Fractions compare the same when they aren't in lowest terms.
+proof fn compare_quotients(a: Int, b: Int, c: Int, d: Int) {
+  require b > 0, d > 0
+  claim quotient(a, b).order(quotient(c, d)) == integer(a * d).order(integer(c * b))
+
+  (x, y) = (quotient(a, b), quotient(c, d))
+  prove (x.top * y.bottom - y.top * x.bottom) * (b * d) == (a * d - c * b) * (x.bottom * y.bottom)
+  scaling_keeps_order(x.top * y.bottom - y.top * x.bottom, 0, b * d)
+  scaling_keeps_order(a * d - c * b, 0, x.bottom * y.bottom)
+}
+
+pub proof fn adding_keeps_order(a: Fraction, b: Fraction, c: Fraction) {
+  claim a.plus(c).order(b.plus(c)) == a.order(b)
+
+  (p, q) = (a.top * c.bottom + c.top * a.bottom, a.bottom * c.bottom)
+  (r, s) = (b.top * c.bottom + c.top * b.bottom, b.bottom * c.bottom)
+  compare_quotients(p, q, r, s)
+  scaling_keeps_order(a.top * b.bottom, b.top * a.bottom, c.bottom * c.bottom)
+}
+
+pub proof fn dividing_keeps_order(a: Fraction, b: Fraction, c: Fraction) {
+  require c.top > 0
+  claim a.over(c).order(b.over(c)) == a.order(b)
+
+  compare_quotients(a.top * c.bottom, a.bottom * c.top, b.top * c.bottom, b.bottom * c.top)
+  scaling_keeps_order(a.top * b.bottom, b.top * a.bottom, c.top * c.bottom)
+}
