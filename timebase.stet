@@ -8,6 +8,7 @@ import ./src/rate
 import ./src/ratio
 import ./src/rounding
 import ./src/span
+import ./src/tick_clock
 import ./proofs/fraction
 
 pub type Fraction = fraction.Fraction
@@ -26,3 +27,5 @@ pub type Rounding = rounding.Rounding
 pub type Rounded = length.Rounded
 pub type Inexact = rounding.Inexact
 pub type TooLarge = rounding.TooLarge
+
+pub type TickClock = tick_clock.TickClock

@@ -163,3 +163,20 @@ pub proof fn dividing_keeps_order(a: Fraction, b: Fraction, c: Fraction) {
   compare_quotients(a.top * c.bottom, a.bottom * c.top, b.top * c.bottom, b.bottom * c.top)
   scaling_keeps_order(a.top * b.bottom, b.top * a.bottom, c.top * c.bottom)
 }
+
+pub proof fn compare_with_quotient(a: Fraction, top: Int, bottom: Int) {
+  require bottom > 0
+  claim a.below(quotient(top, bottom)) == (a.top * bottom < top * a.bottom)
+
+  as_quotient(a)
+  compare_quotients(a.top, a.bottom, top, bottom)
+}
+
+pub proof fn minus_regroups(a: Fraction, b: Fraction, c: Fraction) {
+  claim a.minus(b.minus(c)) == a.plus(c).minus(b)
+
+  as_quotient(a)
+  as_quotient(b)
+  combine(a, a.top, a.bottom, b.minus(c), b.top * c.bottom - c.top * b.bottom, b.bottom * c.bottom)
+  combine(a.plus(c), a.top * c.bottom + c.top * a.bottom, a.bottom * c.bottom, b, b.top, b.bottom)
+}

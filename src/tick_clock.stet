@@ -1,0 +1,133 @@
+import /proofs/algebra
+import /proofs/fraction { Fraction, integer, quotient }
+import ./instant { Instant }
+import ./length { Length, Rounded }
+import ./rate { Rate }
+import ./ratio { Ratio }
+import ./rounding { Inexact, Rounding, TooLarge, rounded }
+import ./span { EndsBeforeStart, Span }
+import ./whole { fits_int }
+
+// A stream's ticks, laid out in time. Tick 0 is at `origin`, and the ticks go on forever both ways,
+// so those before it have negative numbers.
+pub data TickClock { rate: Rate, origin: Instant }
+
+// When the clock reaches a position, which is counted in ticks.
+pub spec fn TickClock.time_at(self, position: Fraction) -> Fraction {
+  position.over(@rate.value()).plus(@origin.value())
+}
+
+pub spec fn TickClock.time_of(self, tick: Int) -> Fraction { @time_at(integer(tick)) }
+
+pub spec fn TickClock.position(self, time: Fraction) -> Fraction {
+  time.minus(@origin.value()).times(@rate.value())
+}
+
+// What each rounding means, in time and not in ticks.
+pub spec fn TickClock.is_rounded(self, time: Fraction, rounding: Rounding, tick: Int) -> Bool {
+  match rounding {
+    :floor => @time_of(tick).at_most(time) and time.below(@time_of(tick + 1))
+    :ceiling => @time_of(tick - 1).below(time) and time.at_most(@time_of(tick))
+    :nearest => @time_at(quotient(2 * tick - 1, 2)).at_most(time)
+      and time.below(@time_at(quotient(2 * tick + 1, 2)))
+  }
+}
+
+pub fn TickClock.new(take rate: Rate, take origin: Instant = Instant.zero()) -> TickClock {
+  claim result.rate.value() == rate.value() and result.origin.value() == origin.value()
+
+  TickClock { rate, origin }
+}
+
+// When this tick happens.
+pub fn TickClock.instant(self, tick: Int) -> Instant {
+  claim result.value() == @time_of(tick)
+
+  @instant_at(Ratio.from_int(tick))
+}
+
+// The same, for a position that has a fraction or is too large for an Int.
+pub fn TickClock.instant_at(self, position: Ratio) -> Instant {
+  claim result.value() == @time_at(position.value())
+
+  Instant { since_zero: Length.from_ticks(position, @rate).plus(@origin.since_zero) }
+}
+
+// The ticks from `start` up to, but not including, `end`.
+pub fn TickClock.span(self, start: Int, end: Int) -> Span fails EndsBeforeStart {
+  claim fails == (end < start)
+  claim if succeeds {
+    result.start.value() == @time_of(start) and result.end.value() == @time_of(end)
+  }
+
+  proof @keeps_order(integer(start), integer(end))
+  Span(@instant(start), @instant(end))
+}
+
+// Exactly where an instant falls on this clock, with any fraction of a tick.
+pub fn TickClock.ticks(self, instant: Instant) -> Ratio {
+  claim result.value() == @position(instant.value())
+  claim @time_at(result.value()) == instant.value()
+
+  proof @position_is_undone(instant.value())
+  instant.since(@origin).ticks(@rate)
+}
+
+// The number of the tick that happens at this instant, if one does.
+pub fn TickClock.count(self, instant: Instant) -> Int fails Inexact | TooLarge {
+  spec ticks = @position(instant.value())
+
+  claim (fails Inexact) == not ticks.is_integer()
+  claim succeeds == (ticks.is_integer() and fits_int(ticks.top))
+  claim if succeeds { @time_of(result) == instant.value() }
+
+  proof @position_is_undone(instant.value())
+  instant.since(@origin).count(@rate)
+}
+
+// The number of a tick at or beside this instant, and how far away that tick is.
+pub fn TickClock.round(self, instant: Instant, rounding: Rounding) -> Rounded fails TooLarge {
+  spec tick = rounded(@position(instant.value()), rounding)
+
+  claim succeeds == fits_int(tick)
+  claim if succeeds {
+    result.count == tick and result.error.value() == @time_of(tick).minus(instant.value())
+  }
+
+  claim if succeeds { @is_rounded(instant.value(), rounding, result.count) }
+
+  proof @rounding_in_time(instant.value(), rounding)
+  proof algebra.minus_regroups(integer(tick).over(@rate.value()), instant.value(), @origin.value())
+  instant.since(@origin).round(@rate, rounding)
+}
+
+internal proof fn TickClock.position_is_undone(self, x: Fraction) {
+  claim @time_at(@position(x)) == x and @position(@time_at(x)) == x
+
+  algebra.scaling_is_undone(x.minus(@origin.value()), @rate.value())
+  algebra.adding_is_undone(x, @origin.value())
+  algebra.adding_is_undone(x.over(@rate.value()), @origin.value())
+  algebra.scaling_is_undone(x, @rate.value())
+}
+
+internal proof fn TickClock.keeps_order(self, a: Fraction, b: Fraction) {
+  claim @time_at(a).order(@time_at(b)) == a.order(b)
+
+  algebra.dividing_keeps_order(a, b, @rate.value())
+  algebra.adding_keeps_order(a.over(@rate.value()), b.over(@rate.value()), @origin.value())
+}
+
+proof fn TickClock.rounding_in_time(self, time: Fraction, rounding: Rounding) {
+  claim @is_rounded(time, rounding, rounded(@position(time), rounding))
+
+  position = @position(time)
+  tick = rounded(position, rounding)
+  @position_is_undone(time)
+  @keeps_order(integer(tick - 1), position)
+  @keeps_order(integer(tick), position)
+  @keeps_order(integer(tick + 1), position)
+  @keeps_order(quotient(2 * tick - 1, 2), position)
+  @keeps_order(quotient(2 * tick + 1, 2), position)
+  algebra.compare_with_quotient(position, 2 * tick - 1, 2)
+  algebra.compare_with_quotient(position, 2 * tick + 1, 2)
+}
