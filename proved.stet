@@ -3,9 +3,12 @@
 
 import ./proofs/algebra
 import ./proofs/fraction { integer }
+import ./src/instant { Instant }
 import ./src/length { Length }
 import ./src/rate { Rate }
 import ./src/rounding { Rounding }
+import ./src/span { Span }
+import ./src/tick_clock { Snapped, TickClock }
 
 pub fn equality_agrees_with_compare(a: Length, b: Length) -> Bool {
   claim result
@@ -64,4 +67,30 @@ pub fn a_common_rate_counts_both(count: Int, a: Rate, b: Rate) -> Bool {
   proof algebra.whole_ticks_stay_whole(count, a.value(), common.value())
   proof algebra.whole_ticks_stay_whole(count, b.value(), common.value())
   [a, b].all(rate => Length(count, rate).ticks(common).denominator().to_int() == 1)
+}
+
+pub fn touching_spans_still_touch(clock: TickClock, a: Span, b: Span) -> Bool {
+  proved require a.end.value() == b.start.value()
+  claim if succeeds { result }
+
+  clock.snap_nearest(a).span.touches(clock.snap_nearest(b).span)
+}
+
+// Cutting a span in two gives each of its ticks to exactly one half, and no other tick to either.
+pub fn no_tick_is_lost_or_counted_twice(
+  clock: TickClock,
+  whole: Span,
+  cut: Instant,
+  tick: Int,
+) -> Bool {
+  claim if succeeds { result }
+
+  before = clock.snap_nearest(Span(whole.start, cut))
+  after = clock.snap_nearest(Span(cut, whole.end))
+  times_counted(tick, before) + times_counted(tick, after)
+    == times_counted(tick, clock.snap_nearest(whole))
+}
+
+fn times_counted(tick: Int, snapped: Snapped) -> Int {
+  Int(snapped.start.count <= tick < snapped.end.count)
 }

@@ -29,3 +29,4 @@ pub type Inexact = rounding.Inexact
 pub type TooLarge = rounding.TooLarge
 
 pub type TickClock = tick_clock.TickClock
+pub type Snapped = tick_clock.Snapped

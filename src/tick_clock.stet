@@ -1,12 +1,14 @@
+part snapping
+
 import /proofs/algebra
 import /proofs/fraction { Fraction, integer, quotient }
 import ./instant { Instant }
 import ./length { Length, Rounded }
 import ./rate { Rate }
 import ./ratio { Ratio }
-import ./rounding { Inexact, Rounding, TooLarge, rounded }
+import ./rounding { Inexact, Rounding, TooLarge, rounded, to_count }
 import ./span { EndsBeforeStart, Span }
-import ./whole { fits_int }
+import ./whole { Whole, fits_int }
 
 // A stream's ticks, laid out in time. Tick 0 is at `origin`, and the ticks go on forever both ways,
 // so those before it have negative numbers.

@@ -21,3 +21,54 @@ test "an instant between a clock's ticks says so" {
   expect camera.round(Instant.zero(), :floor) == Rounded { count: -1, error: Length(-1820, audio) }
   expect camera.round(Instant.zero(), :ceiling) == Rounded { count: 0, error: Length(100, audio) }
 }
+
+fn samples(start: Int, end: Int) -> Span { Span.from_counts(start, end, audio) }
+fn counts(snapped: Snapped) -> (Int, Int) { (snapped.start.count, snapped.end.count) }
+
+test "a span snaps inward, outward or to the nearest ticks, and says how far it moved" {
+  span = samples(200, 5000)
+  expect camera.snap_inward(span).map(counts) == (1, 2)
+  expect counts(camera.snap_outward(span)) == (0, 3)
+
+  nearest = camera.snap_nearest(span)
+  expect nearest.span == samples(100, 5860) and nearest.count() == 3 and not nearest.is_exact()
+  expect nearest.start.error == Length(-100, audio) and nearest.end.error == Length(860, audio)
+}
+
+test "a span that's already on ticks doesn't move" {
+  span = camera.span(-2, each(-2, 3))
+  exact = camera.snap_nearest(span)
+  expect exact.span == span and exact.is_exact()
+  expect camera.snap_outward(span) == exact and camera.snap_inward(span) == exact
+}
+
+test "moving either edge is inexact" {
+  expect not camera.snap_nearest(each(samples(100, 2021), samples(101, 2020))).is_exact()
+}
+
+test "a span that's shorter than a tick" {
+  expect camera.snap_inward(samples(200, 300)) is none
+  expect camera.snap_inward(samples(50, 300))?.span == samples(100, 100)
+  expect counts(camera.snap_nearest(samples(200, 300))) == (0, 0)
+  expect counts(camera.snap_outward(samples(200, each(200, 300)))) == (0, 1)
+}
+
+test "frames share out the samples, with none lost or counted twice" {
+  var shares = List<Int>(), next = -8008
+  for frame in -5..5 {
+    snapped = TickClock(audio).snap_nearest(Span.from_counts(frame, frame + 1, Rate(30_000, 1001)))
+    expect snapped.start.count == next
+    next = snapped.end.count
+    shares.push(snapped.count())
+  }
+
+  expect shares == [1602, 1601, 1602, 1601, 1602, 1602, 1601, 1602, 1601, 1602]
+}
+
+test "a snap that's too large for an Int is refused" {
+  everything = samples(Int.min_value(), Int.max_value())
+  expect TickClock(audio).snap_nearest(everything).count() fails TooLarge { .. }
+  expect TickClock(Rate(96_000)).snap_nearest(everything) fails TooLarge { .. }
+  expect TickClock(Rate(96_000)).snap_inward(everything) fails TooLarge { .. }
+  expect TickClock(Rate(96_000)).snap_outward(everything) fails TooLarge { .. }
+}

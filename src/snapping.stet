@@ -1,0 +1,116 @@
+// Moves a span's edges onto a clock's ticks. Each edge is rounded by itself, and the length never
+// is, so two spans that share an edge can't disagree about where it goes.
+
+part of tick_clock
+
+// A span of whole ticks. It has those from `start.count` up to, but not including, `end.count`, and
+// each edge says how far it moved.
+pub data Snapped { span: Span, start: Rounded, end: Rounded }
+
+pub fn Snapped.is_exact(self) -> Bool {
+  claim result == (@start.error.value() == integer(0) and @end.error.value() == integer(0))
+
+  @start.is_exact() and @end.is_exact()
+}
+
+// How many ticks it has.
+pub fn Snapped.count(self) -> Int fails TooLarge {
+  claim succeeds == fits_int(@end.count - @start.count)
+  claim if succeeds { result == @end.count - @start.count }
+
+  to_count(Whole(@end.count).minus(Whole(@start.count)))
+}
+
+// The tick that an instant is rounded to.
+pub spec fn TickClock.tick_for(self, instant: Instant, rounding: Rounding) -> Int {
+  rounded(@position(instant.value()), rounding)
+}
+
+// Whether `snapped` runs between these two ticks, and tells the truth about how far `span` moved.
+pub spec fn TickClock.is_snapped(self, span: Span, snapped: Snapped, start: Int, end: Int) -> Bool {
+  snapped.start.count == start
+    and snapped.end.count == end
+    and snapped.span.start.value() == @time_of(start)
+    and snapped.span.end.value() == @time_of(end)
+    and snapped.start.error.value() == @time_of(start).minus(span.start.value())
+    and snapped.end.error.value() == @time_of(end).minus(span.end.value())
+}
+
+// Moves each edge to its nearest tick. Spans that touched still touch, and one that's shorter than
+// a tick may become empty.
+pub fn TickClock.snap_nearest(self, span: Span) -> Snapped fails TooLarge {
+  spec start = @tick_for(span.start, :nearest)
+  spec end = @tick_for(span.end, :nearest)
+
+  claim succeeds == (fits_int(start) and fits_int(end))
+  claim if succeeds { @is_snapped(span, result, start, end) and start <= end }
+
+  proof @nearest_keeps_order(span.start.value(), span.end.value())
+  @between(@round(span.start, :nearest), @round(span.end, :nearest))
+}
+
+// The shortest span of whole ticks that covers this one.
+pub fn TickClock.snap_outward(self, span: Span) -> Snapped fails TooLarge {
+  spec start = @tick_for(span.start, :floor)
+  spec end = @tick_for(span.end, :ceiling)
+
+  claim succeeds == (fits_int(start) and fits_int(end))
+  claim if succeeds { @is_snapped(span, result, start, end) }
+  claim if succeeds {
+    result.span.start.value().at_most(span.start.value())
+      and span.end.value().at_most(result.span.end.value())
+  }
+
+  proof {
+    @rounding_in_time(span.start.value(), :floor)
+    @rounding_in_time(span.end.value(), :ceiling)
+    algebra.order_is_transitive(span.start.value(), span.end.value())
+    algebra.order_is_transitive(@time_of(start), span.start.value())
+    @keeps_order(integer(start), integer(end))
+  }
+
+  @between(@round(span.start, :floor), @round(span.end, :ceiling))
+}
+
+// The longest span of whole ticks inside this one. It's empty if the span reaches just one tick,
+// and none if it lies between two, since even an empty answer would then be outside it.
+pub fn TickClock.snap_inward(self, span: Span) -> Snapped? fails TooLarge {
+  spec start = @tick_for(span.start, :ceiling)
+  spec end = @tick_for(span.end, :floor)
+
+  claim succeeds == (fits_int(start) and fits_int(end))
+  claim if succeeds { (result is none) == (end < start) }
+  claim if succeeds and result is some(snapped) { @is_snapped(span, snapped, start, end) }
+  claim if succeeds and result is some(snapped) {
+    span.start.value().at_most(snapped.span.start.value())
+      and snapped.span.end.value().at_most(span.end.value())
+  }
+
+  first = @round(span.start, :ceiling)
+  last = @round(span.end, :floor)
+  if last.count < first.count { none } else { @between(first, last) }
+}
+
+fn TickClock.between(self, take start: Rounded, take end: Rounded) -> Snapped {
+  proved require start.count <= end.count
+  claim identical(result.start, start) and identical(result.end, end)
+  claim result.span.start.value() == @time_of(start.count)
+  claim result.span.end.value() == @time_of(end.count)
+
+  proof @keeps_order(integer(start.count), integer(end.count))
+  Snapped { span: Span.between(@instant(start.count), @instant(end.count)), start, end }
+}
+
+proof fn TickClock.nearest_keeps_order(self, a: Fraction, b: Fraction) {
+  require a.at_most(b)
+  claim rounded(@position(a), :nearest) <= rounded(@position(b), :nearest)
+
+  (x, y) = (@position(a), @position(b))
+  @position_is_undone(a)
+  @position_is_undone(b)
+  @keeps_order(x, y)
+  (m, n) = (rounded(x, :nearest), rounded(y, :nearest))
+  mul_monotonic((2 * m - 1) * x.bottom, 2 * x.top, y.bottom)
+  scaling_keeps_order(2 * y.top, (2 * n + 1) * y.bottom, x.bottom)
+  scaling_keeps_order(2 * m - 1, 2 * n + 1, x.bottom * y.bottom)
+}
