@@ -79,3 +79,8 @@ pub spec fn scale_from_lowest(top: Int, bottom: Int, other_top: Int, other_botto
   weights = bezout(top, bottom)
   other_top * weights.x + other_bottom * weights.y
 }
+
+pub proof fn multiple_leaves_nothing(count: Int, divisor: Int) {
+  require divisor > 0
+  claim count * divisor % divisor == 0
+}
