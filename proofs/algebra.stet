@@ -129,3 +129,9 @@ pub proof fn minus_regroups(a: Fraction, b: Fraction, c: Fraction) {
 
   agree(raw(a).minus(raw(b).minus(raw(c))), raw(a).plus(raw(c)).minus(raw(b)))
 }
+
+pub proof fn times_distributes(a: Fraction, b: Fraction, c: Fraction) {
+  claim a.plus(b).times(c) == a.times(c).plus(b.times(c))
+
+  agree(raw(a).plus(raw(b)).times(raw(c)), raw(a).times(raw(c)).plus(raw(b).times(raw(c))))
+}

@@ -1,6 +1,7 @@
 import /proofs/fraction { Fraction, integer, quotient }
 import ./common_rate { is_slowest, slowest_rate }
 import ./ratio { Ratio }
+import ./whole { Whole }
 
 // How fast something ticks. Equal rates are == however they were written.
 pub type Rate { pub readonly per_second: Ratio }
@@ -70,4 +71,12 @@ internal fn Rate.counting(a: Ratio, b: Ratio) -> Rate {
   claim is_slowest(result.value(), a.value(), b.value())
 
   Rate { per_second: slowest_rate(a, b) }
+}
+
+// The rate of every nth tick.
+internal fn Rate.divided(self, n: Whole) -> Rate {
+  proved require n.value() > 0
+  claim result.value() == @value().over(integer(n.value()))
+
+  Rate { per_second: @per_second.over(Ratio.from_whole(n)) }
 }

@@ -1,12 +1,14 @@
-part snapping
+part shared_ticks, snapping
 
 import /proofs/algebra
 import /proofs/fraction { Fraction, integer, quotient }
+import /proofs/unreduced { agree, raw }
+import ./congruence { first_whole, is_in_cycle }
 import ./instant { Instant }
 import ./length { Length, Rounded }
 import ./rate { Rate }
 import ./ratio { Ratio }
-import ./rounding { Inexact, Rounding, TooLarge, rounded, to_count }
+import ./rounding { Inexact, Rounding, TooLarge, round, rounded, to_count }
 import ./span { EndsBeforeStart, Span }
 import ./whole { Whole, fits_int }
 

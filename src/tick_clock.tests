@@ -72,3 +72,33 @@ test "a snap that's too large for an Int is refused" {
   expect TickClock(Rate(96_000)).snap_inward(everything) fails TooLarge { .. }
   expect TickClock(Rate(96_000)).snap_outward(everything) fails TooLarge { .. }
 }
+
+test "the next tick is strictly later" {
+  expect camera.next_tick(Instant(99, audio)) == Instant(100, audio)
+  expect camera.next_tick(Instant(100, audio)) == Instant(2020, audio)
+  expect camera.next_tick(Instant(-2000, audio)) == Instant(-1820, audio)
+}
+
+test "NTSC video and 48 kHz audio tick together every five frames" {
+  (video, sound) = (TickClock(Rate(30_000, 1001)), TickClock(audio))
+  expect video.next_tick_with(sound, Instant.zero()) == video.instant(5)
+  expect sound.next_tick_with(video, video.instant(5)) == sound.instant(16_016)
+  expect video.next_tick_with(sound, video.instant(-1)) == Instant.zero()
+  expect video.shared_with(sound) == TickClock(Rate(6000, 1001))
+}
+
+test "clocks that started apart may tick together later, or never" {
+  film = TickClock(Rate(24))
+  expect film.next_tick_with(TickClock(Rate(25), Instant(1, Rate(600))), Instant.zero())
+    == film.instant(1)
+  expect film.next_tick_with(camera, Instant.zero()) is none
+  expect camera.shared_with(TickClock(Rate(25))) is none
+  expect camera.shared_with(camera) == camera
+}
+
+test "clocks that first meet after more ticks than an Int can count" {
+  (a, b) = (Int.max_value(), Int.max_value() - 1)
+  slow = TickClock(Rate(1, a))
+  next = slow.next_tick_with(TickClock(Rate(1, b), Instant(-1, Rate(1))), slow.instant(b - 1))
+  expect "{next else panic("they meet")}" == "{i128(a) * (2 * i128(b) - 1)}s"
+}
