@@ -6,6 +6,7 @@ import ./src/instant
 import ./src/length
 import ./src/rate
 import ./src/ratio
+import ./src/retiming
 import ./src/rounding
 import ./src/span
 import ./src/tick_clock
@@ -30,3 +31,6 @@ pub type TooLarge = rounding.TooLarge
 
 pub type TickClock = tick_clock.TickClock
 pub type Snapped = tick_clock.Snapped
+
+pub type Retiming = retiming.Retiming
+pub type ZeroSpeed = retiming.ZeroSpeed

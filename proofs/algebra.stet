@@ -135,3 +135,9 @@ pub proof fn times_distributes(a: Fraction, b: Fraction, c: Fraction) {
 
   agree(raw(a).plus(raw(b)).times(raw(c)), raw(a).times(raw(c)).plus(raw(b).times(raw(c))))
 }
+
+pub proof fn plus_regroups(a: Fraction, b: Fraction, c: Fraction) {
+  claim a.plus(b).plus(c) == a.plus(b.plus(c))
+
+  agree(raw(a).plus(raw(b)).plus(raw(c)), raw(a).plus(raw(b).plus(raw(c))))
+}

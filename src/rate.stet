@@ -80,3 +80,10 @@ internal fn Rate.divided(self, n: Whole) -> Rate {
 
   Rate { per_second: @per_second.over(Ratio.from_whole(n)) }
 }
+
+internal fn Rate.times(self, factor: Ratio) -> Rate {
+  proved require factor.value().top > 0
+  claim result.value() == @value().times(factor.value())
+
+  Rate { per_second: @per_second.times(factor) }
+}

@@ -1,0 +1,55 @@
+import ./rate { Rate }
+
+const film = Rate(24)
+const audio = Rate(48_000)
+
+fn second(n: Int) -> Instant { Instant(n, Rate(1)) }
+fn seconds(start: Int, end: Int) -> Span { Span(second(start), second(end)) }
+
+test "the order of an offset and a speed change matters" {
+  later = Retiming.shift(Length(240, film))
+  double = Retiming.at_speed(Ratio(2, 1))
+  expect later.then(double).instant(second(4)) == second(7)
+  expect double.then(later).instant(second(4)) == second(12)
+  expect "{later.then(double)}" == "speed 2, then offset 5s"
+}
+
+test "a clip is placed on a timeline, and the timeline leads back to the source" {
+  clip = Retiming.place(second(60), second(10), Ratio(1, 2))
+  expect clip.span(seconds(60, 63)) == seconds(10, 16)
+  expect clip.length(Length(1, film)) == Length(2, film)
+  expect clip.inverse().instant(second(12)) == second(61)
+  expect Retiming.place(second(60), second(10)) == Retiming.shift(Length(-50, Rate(1)))
+}
+
+test "a pull-down and a pull-up cancel exactly" {
+  down = Retiming.at_speed(Ratio(1000, 1001))
+  expect down.clock(TickClock(film)) == TickClock(Rate(24_000, 1001))
+  expect down.then(Retiming.at_speed(Ratio(1001, 1000))) == Retiming.shift(Length.zero())
+}
+
+test "a negative speed plays in reverse" {
+  backward = Retiming.place(second(5), second(0), Ratio(-1, 1))
+  expect backward.span(seconds(4, 5)) == seconds(0, 1)
+  expect backward.span(seconds(2, 4)) == seconds(1, 3)
+  expect backward.length(Length(1, audio)) == Length(-1, audio)
+  expect backward.clock(TickClock(film)).instant(-96) == second(1)
+}
+
+test "a speed can't be zero" {
+  expect Retiming.at_speed(Ratio(0, 1)) fails ZeroSpeed {}
+  expect Retiming.place(second(1), second(2), Ratio(0, 1)) fails ZeroSpeed {}
+}
+
+test "a long chain can be undone, after its numbers have outgrown an Int" {
+  var chain = Retiming.shift(Length.zero()), played = Instant(7, film)
+  for n in 1..=40 {
+    step = Retiming.place(Instant(n, audio), Instant(n, film), Ratio(1000 + 2 * n, 1001))
+    chain = chain.then(step)
+    played = step.instant(played)
+  }
+
+  expect chain.speed.denominator().to_int() is none
+  expect chain.instant(Instant(7, film)) == played
+  expect chain.inverse().instant(played) == Instant(7, film)
+}
