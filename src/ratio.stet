@@ -11,10 +11,17 @@ pub type Ratio { internal readonly top: Whole, internal readonly bottom: Whole }
 
 Ratio is Equal
 
-pub Ratio is Shown {
+// It's written as "30000/1001" or "25". Decimals aren't read, since "29.97" nearly always stands
+// for 30000/1001, and taking it at its word would drift.
+pub Ratio is Shown, FromText {
+  misfit = "must be a whole number or a fraction, such as 30000/1001"
+
   fn text(self) -> Text {
     if @bottom == Whole(1) { "{@top}" } else { "{@top}/{@bottom}" }
   }
+
+  fn read(text: Str) -> Ratio? { Ratio.parse(text) }
+  fn read_saved(text: Str) -> Ratio? { Ratio.parse(text, max_digits: text.size) }
 }
 
 pub data DivisionByZero {}
@@ -52,6 +59,15 @@ pub fn Ratio.from_big(take n: big.Integer) -> Ratio {
   claim result.value() == integer(n.value())
 
   Ratio.from_whole(Whole.from_big(n))
+}
+
+// Reads what a Ratio prints. Reducing takes time that grows with the square of the digits, so each
+// half may have only `max_digits` of them.
+pub fn Ratio.parse(text: Str, max_digits: Size = big.max_decimal_digits) -> Ratio? {
+  (above, below) = text.cut('/')
+  top = Whole.from_big(try big.Integer.parse_decimal(above, max_digits))
+  bottom = Whole.from_big(try big.Integer.parse_decimal(below else "1", max_digits))
+  if bottom.sign() == 0 { none } else { reduced(top, bottom) }
 }
 
 internal fn Ratio.from_whole(take n: Whole) -> Ratio {

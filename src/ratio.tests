@@ -1,3 +1,6 @@
+import bytes
+import json
+
 test "a ratio is kept in lowest terms, with its sign on top" {
   expect "{Ratio(6, -4)}" == "-3/2"
   expect "{Ratio(-6, -3)}" == "2"
@@ -33,4 +36,23 @@ test "each operation can be undone, however large it gets" (
   expect x.times(y).divided_by(y) == x
   expect x.plus(y).compare(x) == y.sign()
   expect x.times(Ratio.from_big(x.denominator())) == Ratio.from_big(x.numerator())
+}
+
+test "a ratio is read from text" {
+  expect Ratio.parse("30000/1001") == Ratio(30_000, 1001)
+  expect Ratio.parse("-50/2") == Ratio(-25, 1) and Ratio.parse("25") == Ratio(25, 1)
+  expect Ratio.parse(each("", "/", "1/", "/2", "0/0", "1/2/3", "29.97", " 25", "ten")) is none
+  expect Ratio.parse("1/1000", max_digits: 3) is none
+}
+
+test "a ratio reads back from its text and from JSON" (a: Int, b: Nonzero) {
+  square = Ratio(a, b).times(Ratio(a, b)).minus(Ratio(1, 3))
+  expect Ratio.parse("{square}") == square
+  expect json.decode<Ratio>(json.encode(square)) == square
+}
+
+test "a ratio that's too long for outside text still reads back from saved bytes" {
+  huge = Ratio.from_big(big.Integer.from_int(10).pow(5000))
+  expect Ratio.parse("{huge}") is none
+  expect bytes.try_decode<Ratio>(bytes.encode(huge)) == huge
 }
