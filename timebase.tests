@@ -1,0 +1,126 @@
+// Compares the package with a plain model that's written from the spec. The model counts time in
+// units of 1/5040 of a second, which every rate here divides evenly, and finds ticks by walking.
+
+const units_per_second = 5040
+
+type Small = Int where 1 <= it <= 10
+type Units = Int where -20_000 <= it <= 20_000
+
+// The origin is a multiple of 14 units, so that two of these often tick together, and often don't.
+data Stream { ticks: Small, seconds: Small, phase: i8 }
+
+fn Stream.period(self) -> Int { units_per_second * @seconds / @ticks }
+fn Stream.time_of(self, tick: Int) -> Int { 14 * Int(@phase) + tick * @period() }
+fn Stream.ticks_at(self, time: Int) -> Bool { (time - @time_of(0)) % @period() == 0 }
+fn Stream.rate(self) -> Rate { Rate(@ticks, @seconds) }
+fn Stream.clock(self) -> TickClock { TickClock(@rate(), at(@time_of(0))) }
+
+fn Stream.tick_before(self, time: Int) -> Int {
+  var tick = 0
+  while @time_of(tick) > time { tick -= 1 }
+  while @time_of(tick + 1) <= time { tick += 1 }
+  tick
+}
+
+fn Stream.tick_after(self, time: Int) -> Int { @tick_before(time - 1) + 1 }
+
+fn Stream.nearest_tick(self, time: Int) -> Int {
+  tick = @tick_before(time)
+  if time - @time_of(tick) < @time_of(tick + 1) - time { tick } else { tick + 1 }
+}
+
+fn Stream.snapped(self, start: Int, end: Int, first: Int, last: Int) -> Snapped {
+  Snapped {
+    span: Span(at(@time_of(first)), at(@time_of(last))),
+    start: Rounded { count: first, error: lasting(@time_of(first) - start) },
+    end: Rounded { count: last, error: lasting(@time_of(last) - end) },
+  }
+}
+
+fn at(units: Int) -> Instant { Instant(units, Rate(units_per_second)) }
+fn lasting(units: Int) -> Length { Length(units, Rate(units_per_second)) }
+
+// A time on a tick, halfway between two, or a little to one side of those.
+data Edge { half_ticks: i8, nudge: i8 }
+
+fn Stream.time_at(self, edge: Edge) -> Int {
+  @time_of(0) + edge.half_ticks * @period() / 2 + edge.nudge
+}
+
+test "a sum across rates agrees with the model" (parts: List<(i16, Stream)>) {
+  var total = Length.zero(), units = 0
+  for (count, stream) in parts {
+    part = Length(count, stream.rate())
+    expect total.compare(part) == (units - count * stream.period()).sign()
+    total = total.plus(part)
+    units += count * stream.period()
+  }
+
+  expect total == lasting(units)
+}
+
+test "a conversion is exact just when the model lands on a tick" (stream: Stream, edge: Edge) {
+  time = stream.time_at(edge)
+  expect stream.clock().round(at(time), each(Rounding.all)).is_exact() == stream.ticks_at(time)
+  if stream.ticks_at(time) {
+    expect stream.clock().count(at(time)) == stream.tick_before(time)
+  } else {
+    expect stream.clock().count(at(time)) fails Inexact { .. }
+  }
+}
+
+test "snapping agrees with the model" (stream: Stream, a: Edge, b: Edge) {
+  start = min(stream.time_at(a), stream.time_at(b))
+  end = max(stream.time_at(a), stream.time_at(b))
+  (clock, span) = (stream.clock(), Span(at(start), at(end)))
+  expect clock.snap_nearest(span)
+    == stream.snapped(start, end, stream.nearest_tick(start), stream.nearest_tick(end))
+  expect clock.snap_outward(span)
+    == stream.snapped(start, end, stream.tick_before(start), stream.tick_after(end))
+
+  (first, last) = (stream.tick_after(start), stream.tick_before(end))
+  expect clock.snap_inward(span)
+    == if first <= last { some(stream.snapped(start, end, first, last)) } else { none }
+}
+
+test "the common rate of two lengths has the longest tick that goes into both" (
+  a: Units,
+  b: Units,
+) {
+  var tick = max(a.abs(), b.abs())
+  while tick > 0 and (a % tick != 0 or b % tick != 0) { tick -= 1 }
+  expect lasting(a).common_rate(lasting(b))
+    == if tick > 0 { some(Rate(units_per_second, tick)) } else { none }
+}
+
+test "the next shared tick is the one that the model walks to" (
+  a: Stream,
+  b: Stream,
+  after: Units,
+) {
+  // The pattern has repeated by the time that `a` has ticked 100 times.
+  upcoming = List.filled_by(100, n => a.time_of(a.tick_before(after) + 1 + n))
+  expected = upcoming.first_where(time => b.ticks_at(time)).map(time => at(time))
+  expect a.clock().next_tick_with(b.clock(), at(after)) == expected
+  expect b.clock().next_tick_with(a.clock(), at(after)) == expected
+}
+
+type Change = shift(i16) | slow_down(Small) | reverse_it
+type Changes = List<Change> where it.size <= 10
+
+test "a composed retiming agrees with the model's steps" (start: Units, changes: Changes) {
+  var chain = Retiming.shift(Length.zero()), time: Int = start
+  for change in changes {
+    (step, next) = match change {
+      :shift(units) => (Retiming.shift(lasting(units)), time + units)
+      :slow_down(factor) => (Retiming.at_speed(Ratio(1, factor)), time * factor)
+      :reverse_it => (Retiming.at_speed(Ratio(-1, 1)), -time)
+    }
+
+    chain = chain.then(step)
+    time = next
+  }
+
+  expect chain.instant(at(start)) == at(time)
+  expect chain.inverse().instant(at(time)) == at(start)
+}
