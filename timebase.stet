@@ -1,7 +1,14 @@
 // Instants, durations and spans counted in frames, samples or any rational rate.
+//
+// Counts go in with their rates, and become exact times that compare and add whatever the rates
+// were. Nothing is rounded until a count is asked for, and then `count` fails if it wouldn't be
+// exact, and `round` and the snaps say how far they moved.
 
 pub module
 
+must only panic explicitly
+
+import ./proofs/fraction
 import ./src/instant
 import ./src/length
 import ./src/rate
@@ -10,27 +17,29 @@ import ./src/retiming
 import ./src/rounding
 import ./src/span
 import ./src/tick_clock
-import ./proofs/fraction
-
-pub type Fraction = fraction.Fraction
-
-pub type Ratio = ratio.Ratio
-pub type DivisionByZero = ratio.DivisionByZero
 
 pub type Rate = rate.Rate
-pub type InvalidRate = rate.InvalidRate
-pub type Length = length.Length
 pub type Instant = instant.Instant
+pub type Length = length.Length
 pub type Span = span.Span
-pub type EndsBeforeStart = span.EndsBeforeStart
+pub type TickClock = tick_clock.TickClock
+pub type Retiming = retiming.Retiming
+pub type Ratio = ratio.Ratio
 
+// How to round, and what rounding reports.
 pub type Rounding = rounding.Rounding
 pub type Rounded = length.Rounded
+pub type Snapped = tick_clock.Snapped
+
+// Why a count can't be given.
 pub type Inexact = rounding.Inexact
 pub type TooLarge = rounding.TooLarge
 
-pub type TickClock = tick_clock.TickClock
-pub type Snapped = tick_clock.Snapped
-
-pub type Retiming = retiming.Retiming
+// Why a value can't be made.
+pub type InvalidRate = rate.InvalidRate
+pub type EndsBeforeStart = span.EndsBeforeStart
 pub type ZeroSpeed = retiming.ZeroSpeed
+pub type DivisionByZero = ratio.DivisionByZero
+
+// The numbers that the claims are written in, for your own proofs.
+pub type Fraction = fraction.Fraction
