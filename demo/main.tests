@@ -1,0 +1,15 @@
+import system { FakeLog, FakeStdout }
+
+test "each clip's samples start where the last one's ended" {
+  var stdout = FakeStdout.new()
+  code = with Console = edit stdout, Log = FakeLog.new() { main() }
+  expect code == 0
+  expect stdout.out.utf8_lossy().lines() == [
+    "arrival: samples 0..81682 (rounded)",
+    "slow motion: samples 81682..192192 (rounded)",
+    "rewind: samples 192192..232232 (exact)",
+    "The cut lasts 145 frames, or 29029/6000s.",
+    "Frames and samples are both whole at 240000 ticks a second.",
+    "They next line up at frame 150, sample 240240.",
+  ]
+}
