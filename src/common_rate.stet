@@ -1,8 +1,8 @@
 // Finds the slowest rate that counts two lengths of time exactly.
 
-import /proofs/algebra
-import /proofs/divisors
-import /proofs/fraction { Fraction, integer, quotient }
+import ../proofs/algebra
+import ../proofs/divisors
+import ../proofs/fraction { Fraction, integer, quotient }
 import ./ratio { Ratio }
 
 // Whether both lengths, in seconds, are whole numbers of ticks at this rate.

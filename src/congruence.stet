@@ -1,8 +1,8 @@
 // Finds where the sequence start, start + step, start + 2 * step, … lands on whole numbers.
 
-import /proofs/divisors
-import /proofs/fraction { Fraction, integer, is_quotient, quotient }
-import /proofs/unreduced { Unreduced, agree, raw }
+import ../proofs/divisors
+import ../proofs/fraction { Fraction, integer, is_quotient, quotient }
+import ../proofs/unreduced { Unreduced, agree, raw }
 import ./ratio { Ratio }
 import ./whole { Whole }
 

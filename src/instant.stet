@@ -1,4 +1,4 @@
-import /proofs/fraction { Fraction, integer }
+import ../proofs/fraction { Fraction, integer }
 import ./common_rate { is_slowest }
 import ./length { Length, Rounded }
 import ./rate { Rate }

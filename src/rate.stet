@@ -1,4 +1,4 @@
-import /proofs/fraction { Fraction, integer, quotient }
+import ../proofs/fraction { Fraction, integer, quotient }
 import ./common_rate { is_slowest, slowest_rate }
 import ./ratio { Ratio }
 import ./whole { Whole }

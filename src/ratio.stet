@@ -1,8 +1,8 @@
 // Exact fractions, which every time, rate and speed is made of.
 
 import big
-import /proofs/divisors
-import /proofs/fraction { Fraction, integer, quotient }
+import ../proofs/divisors
+import ../proofs/fraction { Fraction, integer, quotient }
 import ./whole { Whole }
 
 // A fraction of any size. It's kept in lowest terms, so == compares values.

@@ -1,6 +1,6 @@
-import /proofs/algebra
-import /proofs/fraction { Fraction, integer }
-import /proofs/unreduced { agree, raw }
+import ../proofs/algebra
+import ../proofs/fraction { Fraction, integer }
+import ../proofs/unreduced { agree, raw }
 import ./instant { Instant }
 import ./length { Length }
 import ./ratio { Ratio }

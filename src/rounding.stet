@@ -1,7 +1,7 @@
 // Turns an exact number of ticks into a whole count. Every conversion goes through here.
 
 import big
-import /proofs/fraction { Fraction, integer }
+import ../proofs/fraction { Fraction, integer }
 import ./ratio { Ratio }
 import ./whole { Division, Whole, fits_int }
 

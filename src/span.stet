@@ -1,5 +1,5 @@
-import /proofs/algebra
-import /proofs/fraction { Fraction, integer }
+import ../proofs/algebra
+import ../proofs/fraction { Fraction, integer }
 import ./instant { Instant }
 import ./length { Length }
 import ./rate { Rate }

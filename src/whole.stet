@@ -3,7 +3,7 @@
 // and those are handled without allocating.
 
 import big
-import /proofs/divisors
+import ../proofs/divisors
 
 type Form = small(Int) | large(Box<big.Integer>)
 
