@@ -16,6 +16,10 @@ import ./whole { Whole, fits_int }
 // so those before it have negative numbers.
 pub data TickClock { rate: Rate, origin: Instant }
 
+pub TickClock is Shown {
+  fn text(self) -> Text { "{@rate} a second from {@origin}" }
+}
+
 // When the clock reaches a position, which is counted in ticks.
 pub spec fn TickClock.time_at(self, position: Fraction) -> Fraction {
   position.over(@rate.value()).plus(@origin.value())

@@ -10,6 +10,7 @@ test "a clock counts from its origin, in both directions" {
   expect camera.span(0, 2) == Span.from_counts(100, 3940, audio)
   expect camera.span(2, 0) fails EndsBeforeStart {}
   expect TickClock(audio).instant(7) == Instant(7, audio)
+  expect "{camera}" == "25 a second from 1/480s"
 }
 
 test "an instant between a clock's ticks says so" {
@@ -91,6 +92,8 @@ test "clocks that started apart may tick together later, or never" {
   film = TickClock(Rate(24))
   expect film.next_tick_with(TickClock(Rate(25), Instant(1, Rate(600))), Instant.zero())
     == film.instant(1)
+  expect film.shared_with(TickClock(Rate(25), Instant(-1, Rate(600))))
+    == TickClock(Rate(1), film.instant(23))
   expect film.next_tick_with(camera, Instant.zero()) is none
   expect camera.shared_with(TickClock(Rate(25))) is none
   expect camera.shared_with(camera) == camera
