@@ -56,6 +56,7 @@ internal fn first_whole(start: Ratio, step: Ratio) -> Whole? {
 fn inverse(m: Whole, n: Whole) -> Whole {
   proved require m.value() > 0 and n.value() > 0 and divisors.gcd(m.value(), n.value()) == 1
   claim (1 - result.value() * m.value()) % n.value() == 0
+  claim terminates
 
   var a = copy m, b = copy n, ms_in_a = Whole(1), ms_in_b = Whole(0)
   spec var ns_in_a = 0

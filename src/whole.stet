@@ -138,6 +138,7 @@ pub fn Whole.divide(self, divisor: Whole) -> Division {
 pub fn Whole.gcd(self, other: Whole) -> Whole {
   proved require other.value() >= 0
   claim result.value() == divisors.gcd(@value(), other.value())
+  claim terminates
 
   var a = @abs(), b = copy other
   while b.sign() > 0 {
