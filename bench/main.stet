@@ -44,4 +44,11 @@ fn main() {
     "date a sample in nanoseconds",
     n => logger.instant(n).round(nanoseconds, :nearest).count,
   )
+
+  // Each new rate makes the total's denominator longer.
+  start = Clock.monotonic()
+  var total = Length.zero()
+  for n in 1..=3000 { total = total.plus(Length(1, Rate(40_000 + n))) }
+  count = total.round(audio, :nearest).count
+  Console.print("a sum over 3,000 rates: {(Clock.monotonic() - start).ms()} ms ({count} samples)")
 }

@@ -84,3 +84,57 @@ pub proof fn multiple_leaves_nothing(count: Int, divisor: Int) {
   require divisor > 0
   claim count * divisor % divisor == 0
 }
+
+// Factors of coprime numbers are coprime.
+pub proof fn coprime_factors(whole_a: Int, whole_b: Int, a: Int, rest_a: Int, b: Int, rest_b: Int) {
+  require b >= 0,
+    whole_b >= 0,
+    whole_a == a * rest_a,
+    whole_b == b * rest_b,
+    gcd(whole_a, whole_b) == 1
+  claim gcd(a, b) == 1
+
+  weights = bezout(whole_a, whole_b)
+  coprime_by_weights(a, b, rest_a * weights.x, rest_b * weights.y)
+}
+
+proof fn coprime_to_product(a: Int, b: Int, c: Int) {
+  require b >= 0, c >= 0, gcd(a, b) == 1, gcd(a, c) == 1
+  claim gcd(a, b * c) == 1
+
+  (u, v) = (bezout(a, b), bezout(a, c))
+  coprime_by_weights(a, b * c, u.x + b * u.y * v.x, u.y * v.y)
+}
+
+// The product of a/b and c/d is in lowest terms, if neither top shares a factor with either bottom.
+pub proof fn product_is_reduced(a: Int, c: Int, b: Int, d: Int) {
+  require b > 0, d > 0, gcd(a, b) == 1, gcd(a, d) == 1, gcd(c, b) == 1, gcd(c, d) == 1
+  claim gcd(a * c, b * d) == 1
+
+  coprime_to_product(a, b, d)
+  coprime_to_product(c, b, d)
+  (u, v) = (bezout(a, b * d), bezout(c, b * d))
+  coprime_by_weights(a * c, b * d, u.x * v.x, u.y + a * u.x * v.y)
+}
+
+// The sum of a/(b * g) and c/(d * g) is in lowest terms once its top has been canceled against g.
+pub proof fn sum_is_reduced(
+  a: Int,
+  b: Int,
+  c: Int,
+  d: Int,
+  g: Int,
+  top: Int,
+  rest: Int,
+  factor: Int,
+) {
+  require b > 0, d > 0, g > 0, rest > 0, top * factor == a * d + c * b
+  require gcd(a, b * g) == 1, gcd(c, d * g) == 1, gcd(b, d) == 1, gcd(top, rest) == 1
+  claim gcd(top, rest * b * d) == 1
+
+  (u, v, w) = (bezout(a, b * g), bezout(c, d * g), bezout(b, d))
+  coprime_by_weights(top, b, factor * u.x * w.y, w.x + g * u.y * d * w.y - c * u.x * w.y)
+  coprime_by_weights(top, d, factor * v.x * w.x, w.y + g * v.y * b * w.x - a * v.x * w.x)
+  coprime_to_product(top, rest, b)
+  coprime_to_product(top, rest * b, d)
+}

@@ -80,3 +80,16 @@ pub proof fn is_quotient(a: Fraction, top: Int, bottom: Int) {
   divisors.cancel(a.top * b.bottom, b.top * a.bottom, bottom)
   lowest_terms_are_unique(a, b)
 }
+
+// Dividing is multiplying by the other fraction turned upside down, with its sign moved to the top.
+pub proof fn over_flips(a: Fraction, b: Fraction, top: Int, bottom: Int) {
+  require b.top != 0
+  require (top, bottom) == if b.top > 0 { (b.bottom, b.top) } else { (-b.bottom, -b.top) }
+  claim bottom > 0 and divisors.gcd(top, bottom) == 1
+  claim a.times(Fraction { top, bottom }) == a.over(b)
+
+  sign = if b.top > 0 { 1 } else { -1 }
+  weights = divisors.bezout(b.top, b.bottom)
+  divisors.coprime_by_weights(top, bottom, weights.y * sign, weights.x * sign)
+  is_quotient(quotient(a.top * top, a.bottom * bottom), a.top * b.bottom, a.bottom * b.top)
+}

@@ -46,7 +46,7 @@ pub fn Ratio.new(numerator: Int, denominator: Int) -> Ratio fails DivisionByZero
   claim if succeeds { result.value() == quotient(numerator, denominator) }
 
   if denominator == 0 { fail DivisionByZero {} }
-  reduced(Whole(numerator), Whole(denominator))
+  Ratio.from_int(numerator).over(Ratio.from_int(denominator))
 }
 
 pub fn Ratio.from_int(n: Int) -> Ratio {
@@ -67,7 +67,7 @@ pub fn Ratio.parse(text: Str, max_digits: Size = big.max_decimal_digits) -> Rati
   (above, below) = text.cut('/')
   top = Whole.from_big(try big.Integer.parse_decimal(above, max_digits))
   bottom = Whole.from_big(try big.Integer.parse_decimal(below else "1", max_digits))
-  if bottom.sign() == 0 { none } else { reduced(top, bottom) }
+  if bottom.sign() == 0 { none } else { Ratio.from_whole(top).over(Ratio.from_whole(bottom)) }
 }
 
 internal fn Ratio.from_whole(take n: Whole) -> Ratio {
@@ -77,24 +77,23 @@ internal fn Ratio.from_whole(take n: Whole) -> Ratio {
   Ratio { top: n, bottom: Whole(1) }
 }
 
-fn reduced(top: Whole, bottom: Whole) -> Ratio {
-  proved require bottom.value() != 0
-  claim result.value() == quotient(top.value(), bottom.value())
+// Two numbers with their greatest common factor taken out.
+data Canceled { top: Whole, bottom: Whole, factor: Whole }
 
-  if bottom.sign() < 0 {
-    lowest_terms(top.negated(), bottom.negated())
-  } else {
-    lowest_terms(top, bottom)
-  }
-}
-
-fn lowest_terms(top: Whole, bottom: Whole) -> Ratio {
+fn cancel(top: Whole, bottom: Whole) -> Canceled {
   proved require bottom.value() > 0
-  claim result.value() == quotient(top.value(), bottom.value())
+  claim result.top.value() * result.factor.value() == top.value()
+  claim result.bottom.value() * result.factor.value() == bottom.value()
+  claim result.factor.value() > 0 and result.bottom.value() > 0
+  claim divisors.gcd(result.top.value(), result.bottom.value()) == 1
 
   factor = top.gcd(bottom)
-  new_top = top.divide(factor)
-  new_bottom = bottom.divide(factor)
+  if factor.to_int() == 1 {
+    return Canceled { top: copy top, bottom: copy bottom, factor }
+  }
+
+  above = top.divide(factor)
+  below = bottom.divide(factor)
   proof {
     parts = divisors.cofactors(top.value(), bottom.value())
     divisors.cofactors_are_coprime(top.value(), bottom.value())
@@ -102,19 +101,19 @@ fn lowest_terms(top: Whole, bottom: Whole) -> Ratio {
       factor.value(),
       parts.x,
       0,
-      new_top.quotient.value(),
-      new_top.remainder.value(),
+      above.quotient.value(),
+      above.remainder.value(),
     )
     divisors.one_quotient(
       factor.value(),
       parts.y,
       0,
-      new_bottom.quotient.value(),
-      new_bottom.remainder.value(),
+      below.quotient.value(),
+      below.remainder.value(),
     )
   }
 
-  Ratio { top: new_top.quotient, bottom: new_bottom.quotient }
+  Canceled { top: above.quotient, bottom: below.quotient, factor }
 }
 
 // The numerator in lowest terms, which has the sign.
@@ -148,21 +147,68 @@ pub fn Ratio.compare(self, other: Ratio) -> Int {
 pub fn Ratio.plus(self, other: Ratio) -> Ratio {
   claim result.value() == @value().plus(other.value())
 
-  top = @top.times(other.bottom).plus(other.top.times(@bottom))
-  lowest_terms(top, @bottom.times(other.bottom))
+  // Only a factor that the denominators share can cancel, so no gcd of two long numbers is needed
+  // when a short ratio is added to a long running total (Knuth, 4.5.1).
+  bottoms = cancel(@bottom, other.bottom)
+  sum = cancel(@top.times(bottoms.bottom).plus(other.top.times(bottoms.top)), bottoms.factor)
+  bottom = sum.bottom.times(bottoms.top).times(bottoms.bottom)
+  proof {
+    (b, d, g) = (bottoms.top.value(), bottoms.bottom.value(), bottoms.factor.value())
+    divisors.sum_is_reduced(
+      @top.value(),
+      b,
+      other.top.value(),
+      d,
+      g,
+      sum.top.value(),
+      sum.bottom.value(),
+      sum.factor.value(),
+    )
+    fraction.is_quotient(
+      Fraction { top: sum.top.value(), bottom: bottom.value() },
+      @top.value() * other.bottom.value() + other.top.value() * @bottom.value(),
+      @bottom.value() * other.bottom.value(),
+    )
+  }
+
+  Ratio { top: sum.top, bottom }
 }
 
 pub fn Ratio.minus(self, other: Ratio) -> Ratio {
   claim result.value() == @value().minus(other.value())
 
-  top = @top.times(other.bottom).minus(other.top.times(@bottom))
-  lowest_terms(top, @bottom.times(other.bottom))
+  proof divisors.coprime_factors(
+    other.top.value(),
+    other.bottom.value(),
+    -other.top.value(),
+    -1,
+    other.bottom.value(),
+    1,
+  )
+  @plus(Ratio { top: other.top.negated(), bottom: other.bottom })
 }
 
 pub fn Ratio.times(self, other: Ratio) -> Ratio {
   claim result.value() == @value().times(other.value())
 
-  lowest_terms(@top.times(other.top), @bottom.times(other.bottom))
+  // Canceling first keeps the gcds short, as in `plus`.
+  left = cancel(@top, other.bottom)
+  right = cancel(other.top, @bottom)
+  (top, bottom) = (left.top.times(right.top), left.bottom.times(right.bottom))
+  proof {
+    (a, d, g) = (left.top.value(), left.bottom.value(), left.factor.value())
+    (c, b, h) = (right.top.value(), right.bottom.value(), right.factor.value())
+    divisors.coprime_factors(@top.value(), @bottom.value(), a, g, b, h)
+    divisors.coprime_factors(other.top.value(), other.bottom.value(), c, h, d, g)
+    divisors.product_is_reduced(a, c, d, b)
+    fraction.is_quotient(
+      Fraction { top: a * c, bottom: d * b },
+      @top.value() * other.top.value(),
+      @bottom.value() * other.bottom.value(),
+    )
+  }
+
+  Ratio { top, bottom }
 }
 
 pub fn Ratio.divided_by(self, other: Ratio) -> Ratio fails DivisionByZero {
@@ -178,5 +224,8 @@ internal fn Ratio.over(self, other: Ratio) -> Ratio {
   proved require other.value().top != 0
   claim result.value() == @value().over(other.value())
 
-  reduced(@top.times(other.bottom), @bottom.times(other.top))
+  sign = Whole(other.sign())
+  (top, bottom) = (other.bottom.times(sign), other.top.times(sign))
+  proof fraction.over_flips(@value(), other.value(), top.value(), bottom.value())
+  @times(Ratio { top, bottom })
 }
