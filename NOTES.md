@@ -17,3 +17,14 @@
 5. The common rate is the slowest that represents both operands exactly.
 6. A chain of offsets and speed changes gives the same answer composed as it does step by step.
 7. When two clocks are said to tick together next, both tick then, and no earlier time was missed.
+
+## Other rules
+- A rate's ticks and seconds both have to be positive. A speed may be negative, but not zero.
+- A span may be empty, but can't end before it starts.
+- `snap_inward` gives none for a span that lies between two ticks, and an empty span for one that
+  reaches just one. `snap_outward` gives an empty span between two ticks the whole tick around it.
+- A clock's ticks go on forever both ways, so two clocks may tick together before either's origin.
+- The `common_rate` of two zeros is none, since no rate is the slowest.
+- In reverse, a span's end becomes its start, and a clock's tick n becomes tick -n.
+- `Ratio.parse` refuses decimals such as "29.97", which nearly always stands for 30000/1001. It reads
+  up to 5,000 digits on each side of the slash, unless it's given another limit.

@@ -1,3 +1,93 @@
 # timebase
-Instants, durations and spans counted in frames, samples or any rational rate, with exact mixing of
-rates and conversions that never drift.
+Instants, durations and spans counted in frames, samples or any rational rate, for editors, recorders
+and data loggers. Counts go in with their rates and become exact times, which compare and add
+whatever the rates were. Nothing is rounded until you ask for a count, and then you're told.
+
+Add it to a Stet project with `stet add PATH/TO/THIS/FOLDER local/timebase`.
+
+```stet
+import local/timebase { Inexact, Instant, Length, Rate, Ratio, Retiming, Span, TickClock }
+
+const video = Rate(30_000, 1001)  // 30,000 ticks in 1,001 seconds
+const audio = Rate(48_000)
+
+test "mixing rates" {
+  expect Length(5, video) == Length(8008, audio)
+  expect video.common(audio) == Rate(240_000)
+  expect Length(1, video).plus(Length(1, audio)).count(video.common(audio)) == 8013
+}
+
+test "converting" {
+  // Frame 5 starts on a sample, and frame 1 starts between two.
+  expect Instant(5, video).count(audio) == 8008
+  expect Instant(1, video).count(audio) fails Inexact { .. }
+
+  sample = Instant(1, video).round(audio, :nearest)
+  expect sample.count == 1602 and sample.error.ticks(audio) == Ratio(2, 5)
+}
+
+test "snapping frames to samples" {
+  first = TickClock(audio).snap_nearest(Span.from_counts(0, 1, video))
+  second = TickClock(audio).snap_nearest(Span.from_counts(1, 2, video))
+  expect first.count() == 1602 and second.count() == 1601
+  expect first.span.touches(second.span) and not first.is_exact()
+}
+
+test "offsets and speed changes" {
+  // The source's frame 100 is played at frame 10, at half speed, and then it's all delayed.
+  clip = Retiming.place(from: Instant(100, video), to: Instant(10, video), speed: Ratio(1, 2))
+  delayed = clip.then(Retiming.shift(Length(8008, audio)))
+  expect delayed.instant(Instant(103, video)).count(video) == 21
+}
+
+test "when two clocks next tick together" {
+  camera = TickClock(video, origin: Instant(100, audio))
+  expect camera.next_tick_with(TickClock(audio), after: Instant(200, audio)) == Instant(8108, audio)
+}
+```
+
+demo/main.stet is a whole program, which cuts three clips together and finds the samples for each.
+
+## What's in it
+| Type | What it is | Main calls |
+|-|-|-|
+| `Rate` | So many ticks in so many seconds | `Rate(ticks, seconds)`, `from_ratio`, `common` |
+| `Length` | A duration, which may be negative | `Length(count, rate)`, `compare`, `plus`, `minus`, `times`, `count`, `round`, `ticks`, `common_rate` |
+| `Instant` | A point in time, from a zero that you choose | `Instant(count, rate)`, `compare`, `is_before`, `plus`, `minus`, `since`, `count`, `round`, `common_rate` |
+| `Span` | From a start up to, but not including, an end | `Span(start, end)`, `from_counts`, `length`, `compare`, `contains`, `touches`, `overlap`, `joined`, `plus` |
+| `TickClock` | A rate, and the instant of its tick 0 | `TickClock(rate, origin)`, `instant`, `span`, `count`, `round`, `snap_nearest`, `snap_inward`, `snap_outward`, `next_tick`, `next_tick_with`, `shared_with` |
+| `Retiming` | Any chain of offsets and speed changes, including reverse | `shift`, `at_speed`, `place`, `then`, `inverse`, `instant`, `length`, `span`, `clock` |
+| `Ratio` | A fraction of any size | `Ratio(numerator, denominator)`, `parse`, `compare`, `plus`, `minus`, `times`, `divided_by` |
+
+- **A time doesn't remember its rate.** Equal times are `==`, and are the same key in a Map.
+- **`count` is exact, or fails** with `Inexact`. `round` and the snaps carry on, and return each
+  error beside its count. `:nearest` sends a time that's exactly halfway to the later tick.
+- **Add first and round last.** Rounded lengths drift if you add them up. To share ticks out among
+  clips, snap their spans.
+- **Times never overflow,** since they grow as they need to. A count that doesn't fit an Int fails
+  with `TooLarge`, which holds it as a `big.Integer`.
+- **To save a time exactly,** save its Ratio, such as `length.seconds`, which prints and reads back
+  as `1001/30000`. To come from a `Duration`, write `Length(duration.micros(), Rate(1_000_000))`.
+
+The calls in bench/main.stet take 0.5 to 2 µs each on one server core. They get slower as a time's
+denominator grows, and a sum over 3,000 unrelated rates takes 13 ms in all.
+
+## What's proved
+These hold for all counts and rates, of any size. The claims are written in the school arithmetic of
+proofs/fraction.stet, and rely on those of Stet's `big` package.
+- Instants, lengths and spans compare, add and subtract exactly. Adding two converted counts gives
+  the same length as converting their total.
+- `count` fails as inexact just when the time is between two ticks, and otherwise gives the exact
+  count if it fits an Int. `round` and the snaps pick the right tick and report the true error, and
+  `is_exact` is true just when that's zero.
+- Spans that touched still touch after `snap_nearest`. If a span is cut in two, each of its ticks
+  goes to exactly one half.
+- `snap_inward` never reaches outside the span, and `snap_outward` always covers it.
+- A common rate counts both operands exactly, and no slower rate does.
+- Composed retimings move every instant as they would one after the other, and `inverse` moves it
+  back.
+- Both clocks tick at the instant that `next_tick_with` gives, and at no earlier one since `after`.
+  It's none only if they never tick together.
+
+Printing, parsing, the numbers inside a failure and the origin that `shared_with` picks are only
+tested. The tests also compare the package with a plain model that walks from tick to tick.
