@@ -14,7 +14,6 @@ pub proof fn integers_add(a: Int, b: Int) {
   claim integer(a).plus(integer(b)) == integer(a + b)
   claim integer(a).minus(integer(b)) == integer(a - b)
 
-  is_quotient(integer(a + b), a + b, 1)
   is_quotient(integer(a - b), a - b, 1)
 }
 
@@ -38,7 +37,6 @@ pub proof fn difference_has_the_order(a: Fraction, b: Fraction) {
   claim (a.minus(b) == integer(0)) == (a == b)
 
   fraction.lowest_terms_are_unique(a, b)
-  fraction.lowest_terms_are_unique(a.minus(b), integer(0))
 }
 
 pub proof fn product_is_integer(a: Fraction, b: Fraction, n: Int) {
@@ -47,12 +45,6 @@ pub proof fn product_is_integer(a: Fraction, b: Fraction, n: Int) {
   if a.top * b.top == n * a.bottom * b.bottom {
     is_quotient(integer(n), a.top * b.top, a.bottom * b.bottom)
   }
-}
-
-pub proof fn integers_multiply(a: Int, b: Int) {
-  claim integer(a).times(integer(b)) == integer(a * b)
-
-  product_is_integer(integer(a), integer(b), a * b)
 }
 
 pub proof fn times_regroups(a: Fraction, b: Fraction, c: Fraction) {
@@ -75,7 +67,6 @@ pub proof fn whole_ticks_stay_whole(count: Int, rate: Fraction, other: Fraction)
   tick = integer(1).over(rate)
   over_is_times_inverse(integer(count), rate)
   times_regroups(integer(count), tick, other)
-  integers_multiply(count, tick.times(other).top)
 }
 
 pub proof fn order_is_transitive(a: Fraction, b: Fraction) {
@@ -94,8 +85,6 @@ proof fn compare_quotients(a: Int, b: Int, c: Int, d: Int) {
   claim quotient(a, b).order(quotient(c, d)) == integer(a * d).order(integer(c * b))
 
   (x, y) = (quotient(a, b), quotient(c, d))
-  prove (x.top * y.bottom - y.top * x.bottom) * (b * d) == (a * d - c * b) * (x.bottom * y.bottom)
-  scaling_keeps_order(x.top * y.bottom - y.top * x.bottom, 0, b * d)
   scaling_keeps_order(a * d - c * b, 0, x.bottom * y.bottom)
 }
 
@@ -119,9 +108,6 @@ pub proof fn dividing_keeps_order(a: Fraction, b: Fraction, c: Fraction) {
 pub proof fn compare_with_quotient(a: Fraction, top: Int, bottom: Int) {
   require bottom > 0
   claim a.below(quotient(top, bottom)) == (a.top * bottom < top * a.bottom)
-
-  is_quotient(a, a.top, a.bottom)
-  compare_quotients(a.top, a.bottom, top, bottom)
 }
 
 pub proof fn minus_regroups(a: Fraction, b: Fraction, c: Fraction) {

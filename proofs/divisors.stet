@@ -67,7 +67,6 @@ pub proof fn cofactors_are_coprime(a: Int, b: Int) {
 
   parts = cofactors(a, b)
   weights = bezout(a, b)
-  cancel(parts.x * weights.x + parts.y * weights.y, 1, gcd(a, b))
   coprime_by_weights(parts.x, parts.y, weights.x, weights.y)
 }
 
@@ -78,11 +77,6 @@ pub spec fn scale_from_lowest(top: Int, bottom: Int, other_top: Int, other_botto
 
   weights = bezout(top, bottom)
   other_top * weights.x + other_bottom * weights.y
-}
-
-pub proof fn multiple_leaves_nothing(count: Int, divisor: Int) {
-  require divisor > 0
-  claim count * divisor % divisor == 0
 }
 
 // Factors of coprime numbers are coprime.
@@ -111,7 +105,7 @@ pub proof fn product_is_reduced(a: Int, c: Int, b: Int, d: Int) {
   require b > 0, d > 0, gcd(a, b) == 1, gcd(a, d) == 1, gcd(c, b) == 1, gcd(c, d) == 1
   claim gcd(a * c, b * d) == 1
 
-  coprime_to_product(a, b, d)
+  coprime_to_product(a, b, d)  // Each top is coprime to the whole bottom.
   coprime_to_product(c, b, d)
   (u, v) = (bezout(a, b * d), bezout(c, b * d))
   coprime_by_weights(a * c, b * d, u.x * v.x, u.y + a * u.x * v.y)
@@ -135,6 +129,6 @@ pub proof fn sum_is_reduced(
   (u, v, w) = (bezout(a, b * g), bezout(c, d * g), bezout(b, d))
   coprime_by_weights(top, b, factor * u.x * w.y, w.x + g * u.y * d * w.y - c * u.x * w.y)
   coprime_by_weights(top, d, factor * v.x * w.x, w.y + g * v.y * b * w.x - a * v.x * w.x)
-  coprime_to_product(top, rest, b)
+  coprime_to_product(top, rest, b)  // The bottom is built up one factor at a time.
   coprime_to_product(top, rest * b, d)
 }

@@ -77,7 +77,6 @@ pub proof fn is_quotient(a: Fraction, top: Int, bottom: Int) {
   claim a == quotient(top, bottom)
 
   b = quotient(top, bottom)
-  divisors.cancel(a.top * b.bottom, b.top * a.bottom, bottom)
   lowest_terms_are_unique(a, b)
 }
 
@@ -91,5 +90,4 @@ pub proof fn over_flips(a: Fraction, b: Fraction, top: Int, bottom: Int) {
   sign = if b.top > 0 { 1 } else { -1 }
   weights = divisors.bezout(b.top, b.bottom)
   divisors.coprime_by_weights(top, bottom, weights.y * sign, weights.x * sign)
-  is_quotient(quotient(a.top * top, a.bottom * bottom), a.top * b.bottom, a.bottom * b.top)
 }

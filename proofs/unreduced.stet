@@ -20,7 +20,6 @@ pub proof fn agree(a: Unreduced, b: Unreduced) {
   claim a.value() == b.value()
 
   x = a.value()
-  divisors.cancel(x.top * b.bottom, b.top * x.bottom, a.bottom)
   is_quotient(x, b.top, b.bottom)
 }
 

@@ -38,7 +38,8 @@ internal fn first_whole(start: Ratio, step: Ratio) -> Whole? {
   proof {
     spare = (1 - undo.value() * m.value()) / n.value()
     lands_on = nths.quotient.value() * spare - first.quotient.value() * m.value()
-    prove undo.value() * m.value() + spare * n.value() == 1
+
+    // So at `first`, the sequence is on the whole number `lands_on`.
     prove nths.quotient.value() + first.remainder.value() * m.value() == lands_on * n.value()
     whole_in_cycle(
       start.value(),
@@ -68,12 +69,6 @@ fn inverse(m: Whole, n: Whole) -> Whole {
     decreases b.value()
 
     division = a.divide(b)
-    proof division_is_unique(
-      a.value(),
-      b.value(),
-      division.quotient.value(),
-      division.remainder.value(),
-    )
     spec ns_left = ns_in_a - division.quotient.value() * ns_in_b
     spec ns_in_a = ns_in_b
     spec ns_in_b = ns_left
@@ -81,7 +76,6 @@ fn inverse(m: Whole, n: Whole) -> Whole {
     (a, b) = (b, division.remainder)
   }
 
-  proof divisors.multiple_leaves_nothing(ns_in_a, n.value())
   ms_in_a
 }
 
@@ -108,6 +102,8 @@ proof fn never_whole(start: Fraction, step: Fraction, nths: Int, left: Int) {
   claim every i: Fraction { not is_whole_at(start, step, i) } by {
     j = start.plus(i.times(step)).top
     term_is(start, step, i.top, j)
+
+    // A whole term would mean that the division left nothing over.
     divisors.one_quotient(start.bottom, nths, left, j * step.bottom - i.top * step.top, 0)
   }
 }
@@ -127,7 +123,6 @@ proof fn whole_in_cycle(start: Fraction, step: Fraction, nths: Int, first: Int, 
     if is_whole_at(start, step, i) { is_in_cycle(first, step.bottom, i) }
   } by {
     j = start.plus(i.times(step)).top
-    term_is(start, step, i.top, j)
     divisors.cancel(nths, j * step.bottom - i.top * step.top, start.bottom)
     laps = divisors.scale_from_lowest(step.top, step.bottom, j - lands_on, i.top - first)
     cycle_is(first, step.bottom, i, laps)

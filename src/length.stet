@@ -86,7 +86,6 @@ pub data Rounded { count: Int, error: Length }
 pub fn Rounded.is_exact(self) -> Bool {
   claim result == (@error.value() == integer(0))
 
-  proof fraction.lowest_terms_are_unique(@error.value(), integer(0))
   @error.seconds.sign() == 0
 }
 

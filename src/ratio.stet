@@ -73,7 +73,6 @@ pub fn Ratio.parse(text: Str, max_digits: Size = big.max_decimal_digits) -> Rati
 internal fn Ratio.from_whole(take n: Whole) -> Ratio {
   claim result.value() == integer(n.value())
 
-  proof divisors.coprime_by_weights(n.value(), 1, 0, 1)
   Ratio { top: n, bottom: Whole(1) }
 }
 
@@ -94,24 +93,7 @@ fn cancel(top: Whole, bottom: Whole) -> Canceled {
 
   above = top.divide(factor)
   below = bottom.divide(factor)
-  proof {
-    parts = divisors.cofactors(top.value(), bottom.value())
-    divisors.cofactors_are_coprime(top.value(), bottom.value())
-    divisors.one_quotient(
-      factor.value(),
-      parts.x,
-      0,
-      above.quotient.value(),
-      above.remainder.value(),
-    )
-    divisors.one_quotient(
-      factor.value(),
-      parts.y,
-      0,
-      below.quotient.value(),
-      below.remainder.value(),
-    )
-  }
+  proof { divisors.cofactors_are_coprime(top.value(), bottom.value()) }
 
   Canceled { top: above.quotient, bottom: below.quotient, factor }
 }
@@ -177,14 +159,6 @@ pub fn Ratio.plus(self, other: Ratio) -> Ratio {
 pub fn Ratio.minus(self, other: Ratio) -> Ratio {
   claim result.value() == @value().minus(other.value())
 
-  proof divisors.coprime_factors(
-    other.top.value(),
-    other.bottom.value(),
-    -other.top.value(),
-    -1,
-    other.bottom.value(),
-    1,
-  )
   @plus(Ratio { top: other.top.negated(), bottom: other.bottom })
 }
 

@@ -33,9 +33,7 @@ pub spec fn Retiming.maps(self, time: Fraction) -> Fraction {
 pub fn Retiming.shift(take offset: Length) -> Retiming {
   claim every time: Fraction { result.maps(time) == time.plus(offset.value()) }
 
-  prove every time: Fraction { time.over(integer(1)) == time } by {
-    agree(raw(time).over(raw(integer(1))), raw(time))
-  }
+  prove every time: Fraction { time.over(integer(1)) == time }
 
   Retiming { speed: Ratio.from_int(1), offset }
 }
@@ -48,9 +46,7 @@ pub fn Retiming.at_speed(take speed: Ratio) -> Retiming fails ZeroSpeed {
   }
 
   if speed.sign() == 0 { fail ZeroSpeed {} }
-  prove every time: Fraction { time.plus(integer(0)) == time } by {
-    agree(raw(time).plus(raw(integer(0))), raw(time))
-  }
+  prove every time: Fraction { time.plus(integer(0)) == time }
 
   Retiming { speed, offset: Length.zero() }
 }

@@ -83,7 +83,6 @@ proof fn TickClock.follows_floor(self, after: Fraction, next: Int) {
     @keeps_order(integer(next), @position(time))
   }
 
-  @position_is_undone(integer(next))
   @rounding_in_time(after, :floor)
 }
 

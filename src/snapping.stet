@@ -107,10 +107,7 @@ proof fn TickClock.nearest_keeps_order(self, a: Fraction, b: Fraction) {
 
   (x, y) = (@position(a), @position(b))
   @position_is_undone(a)
-  @position_is_undone(b)
   @keeps_order(x, y)
   (m, n) = (rounded(x, :nearest), rounded(y, :nearest))
-  mul_monotonic((2 * m - 1) * x.bottom, 2 * x.top, y.bottom)
-  scaling_keeps_order(2 * y.top, (2 * n + 1) * y.bottom, x.bottom)
   scaling_keeps_order(2 * m - 1, 2 * n + 1, x.bottom * y.bottom)
 }

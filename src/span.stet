@@ -131,7 +131,6 @@ fn earlier(a: Instant, b: Instant) -> Instant {
     time.below(result.value()) == (time.below(a.value()) and time.below(b.value()))
   }
 
-  proof algebra.order_is_transitive(a.value(), b.value())
   if b.is_before(a) { b } else { a }
 }
 
@@ -141,6 +140,5 @@ fn later(a: Instant, b: Instant) -> Instant {
     time.below(result.value()) == (time.below(a.value()) or time.below(b.value()))
   }
 
-  proof algebra.order_is_transitive(a.value(), b.value())
   if a.is_before(b) { b } else { a }
 }

@@ -114,8 +114,6 @@ internal proof fn TickClock.position_is_undone(self, x: Fraction) {
 
   algebra.scaling_is_undone(x.minus(@origin.value()), @rate.value())
   algebra.adding_is_undone(x, @origin.value())
-  algebra.adding_is_undone(x.over(@rate.value()), @origin.value())
-  algebra.scaling_is_undone(x, @rate.value())
 }
 
 internal proof fn TickClock.keeps_order(self, a: Fraction, b: Fraction) {

@@ -148,12 +148,6 @@ pub fn Whole.gcd(self, other: Whole) -> Whole {
 
     if a.form is :small(x) and b.form is :small(y) { return Whole(small_gcd(x, y)) }
     division = a.divide(b)
-    proof division_is_unique(
-      a.value(),
-      b.value(),
-      division.quotient.value(),
-      division.remainder.value(),
-    )
     (a, b) = (b, division.remainder)
   }
 
@@ -166,6 +160,7 @@ fn small_gcd(first: Int, second: Int) -> Int {
 
   var a = first, b = second
   while b > 0 {
+    // Each step keeps the common divisors.
     invariant a >= 0 and b >= 0 and divisors.gcd(a, b) == divisors.gcd(first, second)
     decreases b
 
