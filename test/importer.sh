@@ -1,0 +1,26 @@
+#!/bin/sh
+# Adds the package to a new project, as README.md says to, and uses it from there. Some mistakes,
+# such as an import that starts at the project's root, only show once the package is in deps/.
+set -eu
+
+package=$PWD
+scratch=$(mktemp -d)
+trap 'rm -rf "$scratch"' EXIT
+
+stet new "$scratch/importer" tool empty
+cd "$scratch/importer"
+stet add "$package" local/timebase
+
+# README.md's example, just as it's written. Without the grep, finding no example would pass.
+awk '/^```/ { inside = ($0 == "```stet"); next } inside' "$package/README.md" > src/readme.tests
+grep -q '^test ' src/readme.tests
+
+# The demo and its test, with the import that a user would write.
+for file in main.stet main.tests; do
+  sed 's|^import timebase|import local/timebase|' "$package/demo/$file" > "src/$file"
+done
+
+stet test
+
+# proofs/found isn't copied, so a claim that needs a saved proof would be lost to an importer.
+stet prove deps
