@@ -6,16 +6,67 @@ import ./proofs/fraction { integer }
 import ./src/instant { Instant }
 import ./src/length { Length }
 import ./src/rate { Rate }
+import ./src/ratio { Ratio }
 import ./src/rounding { Rounding }
 import ./src/span { Span }
 import ./src/tick_clock { Snapped, TickClock }
 
-pub fn equality_agrees_with_compare(a: Length, b: Length) -> Bool {
+// Equal values are ==, however they were reached, and so each is one key in a Map.
+pub fn ratios_are_equal_by_value(a: Ratio, b: Ratio) -> Bool {
   claim result
 
-  proof a.seconds.equals_by_value(b.seconds)
-  proof fraction.lowest_terms_are_unique(a.value(), b.value())
-  (a == b) == (a.compare(b) == 0)
+  proof ratio_equality(a, b)
+  is_same_just_when(a.compare(b) == 0, a, b)
+}
+
+pub fn lengths_are_equal_by_value(a: Length, b: Length) -> Bool {
+  claim result
+
+  proof ratio_equality(a.seconds, b.seconds)
+  is_same_just_when(a.compare(b) == 0, a, b)
+}
+
+pub fn instants_are_equal_by_value(a: Instant, b: Instant) -> Bool {
+  claim result
+
+  proof instant_equality(a, b)
+  is_same_just_when(a.compare(b) == 0, a, b)
+}
+
+pub fn spans_are_equal_by_value(a: Span, b: Span) -> Bool {
+  claim result
+
+  proof instant_equality(a.start, b.start)
+  proof instant_equality(a.end, b.end)
+  is_same_just_when(a.compare(b) == 0, a, b)
+}
+
+pub fn rates_are_equal_by_value(a: Rate, b: Rate) -> Bool {
+  claim result
+
+  proof ratio_equality(a.per_second, b.per_second)
+  is_same_just_when(a.per_second.compare(b.per_second) == 0, a, b)
+}
+
+fn is_same_just_when<T: Key + Copy + Owned>(is_equal: Bool, a: T, b: T) -> Bool {
+  var map = Map<T, Int>()
+  map[a] = 1
+  (a == b) == is_equal and map.has(b) == is_equal
+}
+
+proof fn ratio_equality(a: Ratio, b: Ratio) {
+  claim (a == b) == (a.value() == b.value())
+  claim (a == b) == (a.value().order(b.value()) == 0)
+
+  a.equals_by_value(b)
+  fraction.lowest_terms_are_unique(a.value(), b.value())
+}
+
+proof fn instant_equality(a: Instant, b: Instant) {
+  claim (a == b) == (a.value() == b.value())
+  claim (a == b) == (a.value().order(b.value()) == 0)
+
+  ratio_equality(a.since_zero.seconds, b.since_zero.seconds)
 }
 
 // Converting the parts and adding them is the same as converting the total.

@@ -15,9 +15,9 @@ stet add "$package" local/timebase
 awk '/^```/ { inside = ($0 == "```stet"); next } inside' "$package/README.md" > src/readme.tests
 grep -q '^test ' src/readme.tests
 
-# The demo and its test, with the import that a user would write.
-for file in main.stet main.tests; do
-  sed 's|^import timebase|import local/timebase|' "$package/demo/$file" > "src/$file"
+# The demo and the tests of the public calls, with the import that a user would write.
+for file in "$package"/demo/main.* "$package"/tests/*.tests; do
+  sed 's|^import timebase|import local/timebase|' "$file" > "src/${file##*/}"
 done
 
 stet test
