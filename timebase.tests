@@ -105,6 +105,20 @@ test "the next shared tick is the one that the model walks to" (
   expect b.clock().next_tick_with(a.clock(), at(after)) == expected
 }
 
+test "a shared clock starts at the first shared tick that the model walks to" (
+  a: Stream,
+  b: Stream,
+) {
+  // Two rounds of the pattern fit in 200 ticks.
+  met = List.filled_by(200, n => a.time_of(n)).filter(time => b.ticks_at(time))
+  if met is [first, second, ..] {
+    expect a.clock().shared_with(b.clock())
+      == TickClock(Rate(units_per_second, second - first), at(first))
+  } else {
+    expect a.clock().shared_with(b.clock()) is none
+  }
+}
+
 type Change = shift(i16) | slow_down(Small) | reverse_it
 type Changes = List<Change> where it.size <= 10
 

@@ -87,7 +87,7 @@ proof fn term_is(start: Fraction, step: Fraction, i: Int, j: Int) {
   if term.top == j * term.bottom { agree(term, raw(integer(j))) }
 }
 
-proof fn cycle_is(first: Int, period: Int, i: Fraction, laps: Int) {
+internal proof fn cycle_is(first: Int, period: Int, i: Fraction, laps: Int) {
   require period > 0
   claim (i.minus(integer(first)).over(integer(period)) == integer(laps))
     == (i == integer(first + laps * period))

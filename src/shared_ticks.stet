@@ -34,12 +34,26 @@ pub fn TickClock.next_tick_with(self, other: TickClock, after: Instant) -> Insta
   both.next_tick(after)
 }
 
+// Whether this is the first time, from this clock's origin on, at which both clocks tick.
+pub spec fn TickClock.is_first_shared(self, other: TickClock, first: Fraction) -> Bool {
+  @ticks_at(first)
+    and other.ticks_at(first)
+    and @origin.value().at_most(first)
+    and every time: Fraction {
+      if @ticks_at(time) and other.ticks_at(time) and @origin.value().at_most(time) {
+        first.at_most(time)
+      }
+    }
+}
+
 // A clock that ticks exactly when both of these do, or none if they never do. Its origin is the
 // first such tick at or after this clock's origin.
 pub fn TickClock.shared_with(self, other: TickClock) -> TickClock? {
   claim every time: Fraction {
     (result is some(both) and both.ticks_at(time)) == (@ticks_at(time) and other.ticks_at(time))
   }
+
+  claim if result is some(both) { @is_first_shared(other, both.origin.value()) }
 
   // At this clock's tick i, the other's position is start + i * step.
   start = other.ticks(@origin)
@@ -51,12 +65,14 @@ pub fn TickClock.shared_with(self, other: TickClock) -> TickClock? {
   }
 
   first = try first_whole(start, step)
+  proof @first_in_cycle(first.value(), step.value().bottom)
   @thinned(first, step.bottom)
 }
 
 // A clock with this one's tick `first`, and every nth before and after it.
 fn TickClock.thinned(self, first: Whole, n: Whole) -> TickClock {
   proved require n.value() > 0
+  claim result.origin.value() == @time_of(first.value())
   claim every time: Fraction {
     result.ticks_at(time) == is_in_cycle(first.value(), n.value(), @position(time))
   }
@@ -84,6 +100,29 @@ proof fn TickClock.follows_floor(self, after: Fraction, next: Int) {
   }
 
   @rounding_in_time(after, :floor)
+}
+
+// Of tick `first` and every nth before and after it, `first` is the earliest from the origin on.
+proof fn TickClock.first_in_cycle(self, first: Int, n: Int) {
+  require 0 <= first < n
+  claim is_in_cycle(first, n, @position(@time_of(first)))
+  claim @origin.value().at_most(@time_of(first))
+  claim every time: Fraction {
+    if is_in_cycle(first, n, @position(time)) and @origin.value().at_most(time) {
+      @time_of(first).at_most(time)
+    }
+  } by {
+    position = @position(time)
+    cycle_is(first, n, position, position.minus(integer(first)).over(integer(n)).top)
+    @position_is_undone(time)
+    @keeps_order(integer(0), position)
+    @keeps_order(integer(first), position)
+  }
+
+  agree(raw(integer(0)).over(raw(@rate.value())).plus(raw(@origin.value())), raw(@origin.value()))
+  @position_is_undone(integer(first))
+  cycle_is(first, n, integer(first), 0)
+  @keeps_order(integer(0), integer(first))
 }
 
 proof fn TickClock.position_on(self, other: TickClock, time: Fraction) {

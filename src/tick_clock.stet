@@ -3,7 +3,7 @@ part shared_ticks, snapping
 import ../proofs/algebra
 import ../proofs/fraction { Fraction, integer, quotient }
 import ../proofs/unreduced { agree, raw }
-import ./congruence { first_whole, is_in_cycle }
+import ./congruence { cycle_is, first_whole, is_in_cycle }
 import ./instant { Instant }
 import ./length { Length, Rounded }
 import ./rate { Rate }
