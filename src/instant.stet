@@ -69,6 +69,8 @@ pub fn Instant.count(self, rate: Rate) -> Int fails Inexact | TooLarge {
   claim (fails Inexact) == not ticks.is_integer()
   claim succeeds == (ticks.is_integer() and fits_int(ticks.top))
   claim if succeeds { integer(result) == ticks }
+  claim if fails Inexact(e) { e.ticks.value() == ticks }
+  claim if fails TooLarge(e) { e.count.value() == ticks.top }
 
   @since_zero.count(rate)
 }
@@ -78,6 +80,7 @@ pub fn Instant.round(self, rate: Rate, rounding: Rounding) -> Rounded fails TooL
   spec ticks = @value().times(rate.value())
 
   claim succeeds == fits_int(rounded(ticks, rounding))
+  claim if fails TooLarge(e) { e.count.value() == rounded(ticks, rounding) }
   claim if succeeds {
     result.count == rounded(ticks, rounding)
       and result.error.value() == integer(result.count).over(rate.value()).minus(@value())

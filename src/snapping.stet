@@ -16,6 +16,7 @@ pub fn Snapped.is_exact(self) -> Bool {
 // How many ticks it has.
 pub fn Snapped.count(self) -> Int fails TooLarge {
   claim succeeds == fits_int(@end.count - @start.count)
+  claim if fails TooLarge(e) { e.count.value() == @end.count - @start.count }
   claim if succeeds { result == @end.count - @start.count }
 
   to_count(Whole(@end.count).minus(Whole(@start.count)))
@@ -43,6 +44,10 @@ pub fn TickClock.snap_nearest(self, span: Span) -> Snapped fails TooLarge {
   spec end = @tick_for(span.end, :nearest)
 
   claim succeeds == (fits_int(start) and fits_int(end))
+  claim if fails TooLarge(e) {
+    e.count.value() == if fits_int(start) { end } else { start }
+  }
+
   claim if succeeds { @is_snapped(span, result, start, end) and start <= end }
 
   proof @nearest_keeps_order(span.start.value(), span.end.value())
@@ -55,6 +60,10 @@ pub fn TickClock.snap_outward(self, span: Span) -> Snapped fails TooLarge {
   spec end = @tick_for(span.end, :ceiling)
 
   claim succeeds == (fits_int(start) and fits_int(end))
+  claim if fails TooLarge(e) {
+    e.count.value() == if fits_int(start) { end } else { start }
+  }
+
   claim if succeeds { @is_snapped(span, result, start, end) }
   claim if succeeds {
     result.span.start.value().at_most(span.start.value())
@@ -79,6 +88,10 @@ pub fn TickClock.snap_inward(self, span: Span) -> Snapped? fails TooLarge {
   spec end = @tick_for(span.end, :floor)
 
   claim succeeds == (fits_int(start) and fits_int(end))
+  claim if fails TooLarge(e) {
+    e.count.value() == if fits_int(start) { end } else { start }
+  }
+
   claim if succeeds { (result is none) == (end < start) }
   claim if succeeds and result is some(snapped) { @is_snapped(span, snapped, start, end) }
   claim if succeeds and result is some(snapped) {

@@ -88,6 +88,8 @@ pub fn TickClock.count(self, instant: Instant) -> Int fails Inexact | TooLarge {
   claim (fails Inexact) == not ticks.is_integer()
   claim succeeds == (ticks.is_integer() and fits_int(ticks.top))
   claim if succeeds { @time_of(result) == instant.value() }
+  claim if fails Inexact(e) { e.ticks.value() == ticks }
+  claim if fails TooLarge(e) { e.count.value() == ticks.top }
 
   proof @position_is_undone(instant.value())
   instant.since(@origin).count(@rate)
@@ -98,6 +100,7 @@ pub fn TickClock.round(self, instant: Instant, rounding: Rounding) -> Rounded fa
   spec tick = rounded(@position(instant.value()), rounding)
 
   claim succeeds == fits_int(tick)
+  claim if fails TooLarge(e) { e.count.value() == tick }
   claim if succeeds {
     result.count == tick and result.error.value() == @time_of(tick).minus(instant.value())
   }

@@ -74,6 +74,14 @@ test "a snap that's too large for an Int is refused" {
   expect TickClock(Rate(96_000)).snap_outward(everything) fails TooLarge { .. }
 }
 
+test "a snap that's too large reports the first edge that doesn't fit" {
+  doubled = TickClock(Rate(96_000))
+  expect doubled.snap_nearest(samples(Int.min_value(), Int.max_value())) fails TooLarge(e)
+    and "{e.count}" == "-18446744073709551616"
+  expect doubled.snap_nearest(samples(0, Int.max_value())) fails TooLarge(e)
+    and "{e.count}" == "18446744073709551614"
+}
+
 test "the next tick is strictly later" {
   expect camera.next_tick(Instant(99, audio)) == Instant(100, audio)
   expect camera.next_tick(Instant(100, audio)) == Instant(2020, audio)
