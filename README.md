@@ -67,7 +67,10 @@ demo/main.stet is a whole program, which cuts three clips together and finds the
 - **Times never overflow,** since they grow as they need to. A count that doesn't fit an Int fails
   with `TooLarge`, which holds it as a `big.Integer`.
 - **To save a time exactly,** save its Ratio, such as `length.seconds`, which prints and reads back
-  as `1001/30000`. To come from a `Duration`, write `Length(duration.micros(), Rate(1_000_000))`.
+  as `1001/30000`. Text and JSON are read up to 5,000 digits on each side of the slash, which a sum
+  over 3,000 unrelated rates exceeds. For more, save it with `bytes.encode`, or pass `Ratio.parse` a
+  larger `max_digits`.
+- **To come from a `Duration`,** write `Length(duration.micros(), Rate(1_000_000))`.
 
 The calls in bench/main.stet take 0.5 to 2 µs each on one server core. They get slower as a time's
 denominator grows, and a sum over 3,000 unrelated rates takes 13 ms in all.

@@ -1,8 +1,10 @@
 // Laws about several calls together. Each function makes the calls, and is proved to return true.
 // This file is only here for its proofs, and the package's users can't import it.
 
+import bytes
 import ./proofs/algebra
 import ./proofs/fraction { integer }
+import ./proofs/spelling { longest_half }
 import ./src/instant { Instant }
 import ./src/length { Length }
 import ./src/rate { Rate }
@@ -67,6 +69,21 @@ proof fn instant_equality(a: Instant, b: Instant) {
   claim (a == b) == (a.value().order(b.value()) == 0)
 
   ratio_equality(a.since_zero.seconds, b.since_zero.seconds)
+}
+
+// Text that's over the limit is refused, and never read as another value.
+pub fn a_ratio_reads_back(ratio: Ratio, max_digits: Size) -> ProofOnly<Bool> {
+  claim result
+
+  read = Ratio.parse("{ratio}", max_digits)
+  proof spelling.reads_back(ratio.value(), max_digits)
+  proof if read is some(same) { same.equals_by_value(ratio) }
+  proof_only(read == if longest_half(ratio.value()) <= max_digits { some(ratio) } else { none })
+}
+
+// JSON has no such law, since its reader keeps to the limit on digits.
+pub proof fn a_ratio_reads_back_from_bytes(ratio: Ratio) {
+  claim bytes.try_decode<Ratio>(bytes.encode(ratio)) == ratio
 }
 
 // Converting the parts and adding them is the same as converting the total.

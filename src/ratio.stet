@@ -3,6 +3,7 @@
 import big
 import ../proofs/divisors
 import ../proofs/fraction { Fraction, integer, quotient }
+import ../proofs/spelling { fraction_in, written }
 import ./whole { Whole }
 
 // A fraction of any size. It's kept in lowest terms, so == compares values.
@@ -17,11 +18,35 @@ pub Ratio is Shown, FromText {
   misfit = "must be a whole number or a fraction, such as 30000/1001"
 
   fn text(self) -> Text {
+    claim result == written(@value())
+
+    proof @bottom.equals_by_value(Whole(1))
     if @bottom == Whole(1) { "{@top}" } else { "{@top}/{@bottom}" }
   }
 
-  fn read(text: Str) -> Ratio? { Ratio.parse(text) }
-  fn read_saved(text: Str) -> Ratio? { Ratio.parse(text, max_digits: text.size) }
+  fn read(text: Str) -> Ratio? {
+    claim fraction_in(text, 5000) == if result is some(ratio) { some(ratio.value()) } else { none }
+
+    Ratio.parse(text)
+  }
+
+  fn read_saved(text: Str) -> Ratio? {
+    claim every saved: Ratio {
+      if text == written(saved.value()) { result == some(saved) }
+    } by {
+      spelling.reads_back(saved.value(), text.size)
+      if result is some(read) { read.equals_by_value(saved) }
+    }
+
+    Ratio.parse(text, max_digits: text.size)
+  }
+
+  // The proof that saved bytes read back goes by this.
+  spec fn printed(self) -> List<u8> {
+    claim is_utf8(result)
+
+    written(@value())
+  }
 }
 
 pub data DivisionByZero {}
@@ -64,9 +89,12 @@ pub fn Ratio.from_big(take n: big.Integer) -> Ratio {
 // Reads what a Ratio prints. Reducing takes time that grows with the square of the digits, so each
 // half may have only `max_digits` of them.
 pub fn Ratio.parse(text: Str, max_digits: Size = big.max_decimal_digits) -> Ratio? {
+  claim fraction_in(text, max_digits)
+    == if result is some(ratio) { some(ratio.value()) } else { none }
+
   (above, below) = text.cut('/')
-  top = Whole.from_big(try big.Integer.parse_decimal(above, max_digits))
-  bottom = Whole.from_big(try big.Integer.parse_decimal(below else "1", max_digits))
+  top = try Whole.parse(above, max_digits)
+  bottom = try Whole.parse(below else "1", max_digits)
   if bottom.sign() == 0 { none } else { Ratio.from_whole(top).over(Ratio.from_whole(bottom)) }
 }
 

@@ -56,3 +56,27 @@ test "a ratio that's too long for outside text still reads back from saved bytes
   expect Ratio.parse("{huge}") is none
   expect bytes.try_decode<Ratio>(bytes.encode(huge)) == huge
 }
+
+test "either half may have a sign or leading zeros" {
+  expect Ratio.parse(each("+1/+2", "-1/-2", "007/0014")) == Ratio(1, 2)
+  expect Ratio.parse("1/-2") == Ratio(-1, 2) and Ratio.parse("-0") == Ratio(0, 1)
+  expect Ratio.parse(each("-", "--1", "1/+", "1/-0", "1/ 2", "1e3", "1001/30000s")) is none
+}
+
+fn nines(digits: Size) -> Ratio {
+  Ratio.from_big(big.Integer.from_int(10).pow(digits).sub_int(1))
+}
+
+test "text and JSON read back 5,000 digits on either side of the slash, and refuse more" {
+  (longest, too_long) = each(
+    (nines(5000), nines(5001)),
+    (Ratio(-1, 2).times(nines(5000)), Ratio(-1, 2).times(nines(5001))),
+    (Ratio(1, 1).divided_by(nines(5000)), Ratio(1, 1).divided_by(nines(5001))),
+  )
+
+  expect Ratio.parse("{longest}") == longest
+  expect json.try_decode<Ratio>(json.encode(longest)) == longest
+  expect Ratio.parse("{too_long}") is none
+  expect json.try_decode<Ratio>(json.encode(too_long)) is none
+  expect Ratio.parse("{too_long}", max_digits: 5001) == too_long
+}

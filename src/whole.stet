@@ -4,6 +4,7 @@
 
 import big
 import ../proofs/divisors
+import ../proofs/spelling { number_in }
 
 type Form = small(Int) | large(Box<big.Integer>)
 
@@ -15,6 +16,8 @@ Whole is Equal
 
 pub Whole is Shown {
   fn text(self) -> Text {
+    claim result == signed_decimal(@value())
+
     match @form {
       :small(n) => "{n}"
       :large(n) => "{n}"
@@ -47,6 +50,12 @@ pub fn Whole.from_big(take n: big.Integer) -> Whole {
   claim result.value() == n.value()
 
   if n.to_int() is some(small) { Whole(small) } else { Whole { form: :large(Box.of(n)) } }
+}
+
+pub fn Whole.parse(text: Str, max_digits: Size) -> Whole? {
+  claim number_in(text, max_digits) == if result is some(n) { some(n.value()) } else { none }
+
+  Whole.from_big(try big.Integer.parse_decimal(text, max_digits))
 }
 
 pub fn Whole.to_int(self) -> Int? {
