@@ -138,3 +138,100 @@ test "a composed retiming agrees with the model's steps" (start: Units, changes:
   expect chain.instant(at(start)) == at(time)
   expect chain.inverse().instant(at(time)) == at(start)
 }
+
+// The source's time `from` is played at `to`, and the rest at a speed of `up` / `down`.
+data Placing { from: Units, to: Units, up: Small, down: Small, is_reversed: Bool }
+type Placings = List<Placing> where it.size <= 5
+
+fn Placing.direction(self) -> Int {
+  if @is_reversed { -1 } else { 1 }
+}
+
+fn Placing.retiming(self) -> Retiming {
+  Retiming.place(at(@from), at(@to), Ratio(@direction() * @up, @down))
+}
+
+fn composed(placings: Placings) -> Retiming {
+  var chain = Retiming.shift(Length.zero())
+  for placing in placings { chain = chain.then(placing.retiming()) }
+  chain
+}
+
+// Speeding up can put a time between two units, so this counts in smaller parts of one.
+data Played { parts: Int, parts_per_unit: Int }
+
+fn played(units: Int, placings: Placings) -> Played {
+  var parts = units, parts_per_unit = 1
+  for placing in placings {
+    elapsed = parts - placing.from * parts_per_unit
+    parts_per_unit *= placing.up
+    parts = placing.to * parts_per_unit + placing.direction() * elapsed * placing.down
+  }
+
+  Played { parts, parts_per_unit }
+}
+
+fn Played.instant(self) -> Instant { Instant(@parts, Rate(units_per_second * @parts_per_unit)) }
+
+// These times are too far out to walk to.
+fn Played.nearest_tick(self, stream: Stream) -> Int {
+  period = stream.period() * @parts_per_unit
+  (2 * (@parts - stream.time_of(0) * @parts_per_unit) + period).floor_div(2 * period)
+}
+
+fn ends_up_reversed(placings: Placings) -> Bool {
+  placings.count(placing => placing.is_reversed) % 2 == 1
+}
+
+test "a chain of placings moves a span and its length as the model does" (
+  a: Units,
+  b: Units,
+  placings: Placings,
+) {
+  (chain, source) = (composed(placings), Span.between(at(a), at(b)))
+  (from_a, from_b) = (played(a, placings).instant(), played(b, placings).instant())
+  expect chain.span(source) == Span.between(from_a, from_b)
+  expect chain.length(lasting(b - a)) == from_b.since(from_a)
+  expect chain.inverse().span(chain.span(source)) == source
+
+  var stepped = source
+  for placing in placings { stepped = placing.retiming().span(stepped) }
+  expect stepped == chain.span(source)
+}
+
+test "a chain of placings moves a clock's ticks as the model does" (
+  stream: Stream,
+  tick: i8,
+  placings: Placings,
+) {
+  clock = composed(placings).clock(stream.clock())
+  number = if ends_up_reversed(placings) { -Int(tick) } else { Int(tick) }
+  expect clock.instant(number) == played(stream.time_of(tick), placings).instant()
+
+  var stepped = stream.clock()
+  for placing in placings { stepped = placing.retiming().clock(stepped) }
+  expect stepped == clock
+}
+
+test "spans that touched still touch once they're retimed and snapped" (
+  cuts: List<Units>,
+  placings: Placings,
+  stream: Stream,
+) {
+  (chain, edges) = (composed(placings), cuts.sorted())
+  var pieces = List<Snapped>()
+  for i in 1..edges.size {
+    pieces.push(stream.clock().snap_nearest(chain.span(Span(at(edges[i - 1]), at(edges[i])))))
+  }
+
+  var ticks = edges.map(edge => played(edge, placings).nearest_tick(stream))
+  if ends_up_reversed(placings) {
+    pieces.reverse()
+    ticks.reverse()
+  }
+
+  for i, piece in pieces {
+    expect (piece.start.count, piece.end.count) == (ticks[i], ticks[i + 1])
+    if i > 0 { expect pieces[i - 1].span.end == piece.span.start }
+  }
+}

@@ -36,6 +36,14 @@ test "a negative speed plays in reverse" {
   expect backward.clock(TickClock(film)).instant(-96) == second(1)
 }
 
+test "in reverse, a cut that's halfway between two ticks still goes to the later one" {
+  backward = Retiming.place(second(7), second(0), Ratio(-2, 1))
+  snapped = [seconds(0, 2), seconds(2, 6), seconds(6, 6), seconds(6, 10)].map(
+    span => TickClock(Rate(1)).snap_nearest(backward.span(span)).span
+  )
+  expect snapped == [seconds(3, 4), seconds(1, 3), seconds(1, 1), seconds(-1, 1)]
+}
+
 test "a speed can't be zero" {
   expect Retiming.at_speed(Ratio(0, 1)) fails ZeroSpeed {}
   expect Retiming.place(second(1), second(2), Ratio(0, 1)) fails ZeroSpeed {}
