@@ -9,6 +9,7 @@ import ./src/instant { Instant }
 import ./src/length { Length }
 import ./src/rate { Rate }
 import ./src/ratio { Ratio }
+import ./src/retiming { Retiming }
 import ./src/rounding { Rounding }
 import ./src/span { Span }
 import ./src/tick_clock { Snapped, TickClock }
@@ -161,4 +162,61 @@ pub fn no_tick_is_lost_or_counted_twice(
 
 fn times_counted(tick: Int, snapped: Snapped) -> Int {
   Int(snapped.start.count <= tick < snapped.end.count)
+}
+
+// What `then` gives is a Retiming too, so these laws about two steps cover a chain of any length.
+pub fn a_chain_moves_an_instant_in_steps(
+  first: Retiming,
+  next: Retiming,
+  instant: Instant,
+) -> Bool {
+  claim result
+
+  (composed, stepped) = (first.then(next).instant(instant), next.instant(first.instant(instant)))
+  proof instant_equality(composed, stepped)
+  composed == stepped
+}
+
+pub fn a_chain_moves_a_length_in_steps(first: Retiming, next: Retiming, length: Length) -> Bool {
+  claim result
+
+  (composed, stepped) = (first.then(next).length(length), next.length(first.length(length)))
+  proof algebra.over_regroups(length.value(), first.speed.value(), next.speed.value())
+  proof ratio_equality(composed.seconds, stepped.seconds)
+  composed == stepped
+}
+
+pub fn a_chain_moves_a_span_in_steps(first: Retiming, next: Retiming, span: Span) -> Bool {
+  claim result
+
+  (composed, stepped) = (first.then(next).span(span), next.span(first.span(span)))
+  proof instant_equality(composed.start, stepped.start)
+  proof instant_equality(composed.end, stepped.end)
+  composed == stepped
+}
+
+pub fn a_chain_moves_a_clock_in_steps(first: Retiming, next: Retiming, clock: TickClock) -> Bool {
+  claim result
+
+  (composed, stepped) = (first.then(next).clock(clock), next.clock(first.clock(clock)))
+  proof {
+    (a, b) = (first.speed.value(), next.speed.value())
+    algebra.magnitudes_multiply(a, b)
+    algebra.times_regroups(clock.rate.value(), a.magnitude(), b.magnitude())
+    prove composed.rate.value() == stepped.rate.value()
+    prove composed.origin.value() == stepped.origin.value()
+    ratio_equality(composed.rate.per_second, stepped.rate.per_second)
+    instant_equality(composed.origin, stepped.origin)
+  }
+
+  composed == stepped
+}
+
+pub fn the_inverse_brings_a_span_back(retiming: Retiming, span: Span) -> Bool {
+  claim result
+
+  back = retiming.inverse().span(retiming.span(span))
+  proof instant_equality(back.start, span.start)
+  proof instant_equality(back.end, span.end)
+  back == span
 }

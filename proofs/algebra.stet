@@ -1,7 +1,7 @@
 // The usual laws of arithmetic, for fractions.
 
 import ./fraction { Fraction, integer, is_quotient, quotient }
-import ./unreduced { agree, raw }
+import ./unreduced { Unreduced, agree, raw }
 
 pub proof fn adding_is_undone(a: Fraction, b: Fraction) {
   claim a.plus(b).minus(b) == a and a.minus(b).plus(b) == a
@@ -51,6 +51,17 @@ pub proof fn times_regroups(a: Fraction, b: Fraction, c: Fraction) {
   claim a.times(b).times(c) == a.times(b.times(c))
 
   agree(raw(a).times(raw(b)).times(raw(c)), raw(a).times(raw(b).times(raw(c))))
+}
+
+pub proof fn magnitudes_multiply(a: Fraction, b: Fraction) {
+  claim a.times(b).magnitude() == a.magnitude().times(b.magnitude())
+
+  (m, n) = (a.order(integer(0)), b.order(integer(0)))
+  prove a.times(b).order(integer(0)) == m * n
+  agree(
+    raw(a).times(raw(b)).times(raw(integer(m * n))),
+    raw(a).times(raw(integer(m))).times(raw(b).times(raw(integer(n)))),
+  )
 }
 
 pub proof fn over_is_times_inverse(a: Fraction, b: Fraction) {
@@ -103,6 +114,23 @@ pub proof fn dividing_keeps_order(a: Fraction, b: Fraction, c: Fraction) {
 
   compare_quotients(a.top * c.bottom, a.bottom * c.top, b.top * c.bottom, b.bottom * c.top)
   scaling_keeps_order(a.top * b.bottom, b.top * a.bottom, c.top * c.bottom)
+}
+
+pub proof fn dividing_reverses_order(a: Fraction, b: Fraction, c: Fraction) {
+  require c.top < 0
+  claim a.over(c).order(b.over(c)) == b.order(a)
+
+  agree(raw(a).over(raw(c)), Unreduced { top: -a.top * c.bottom, bottom: -a.bottom * c.top })
+  agree(raw(b).over(raw(c)), Unreduced { top: -b.top * c.bottom, bottom: -b.bottom * c.top })
+  compare_quotients(-a.top * c.bottom, -a.bottom * c.top, -b.top * c.bottom, -b.bottom * c.top)
+  scaling_keeps_order(b.top * a.bottom, a.top * b.bottom, -c.top * c.bottom)
+}
+
+pub proof fn over_regroups(a: Fraction, b: Fraction, c: Fraction) {
+  require b.top != 0, c.top != 0
+  claim b.times(c).top != 0 and a.over(b.times(c)) == a.over(b).over(c)
+
+  agree(raw(a).over(raw(b).times(raw(c))), raw(a).over(raw(b)).over(raw(c)))
 }
 
 pub proof fn compare_with_quotient(a: Fraction, top: Int, bottom: Int) {

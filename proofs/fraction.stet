@@ -62,6 +62,12 @@ pub spec fn Fraction.over(self, other: Fraction) -> Fraction {
   quotient(@top * other.bottom, @bottom * other.top)
 }
 
+pub spec fn Fraction.magnitude(self) -> Fraction {
+  opaque
+
+  @times(integer(@order(integer(0))))
+}
+
 pub proof fn lowest_terms_are_unique(a: Fraction, b: Fraction) {
   claim (a == b) == (a.top * b.bottom == b.top * a.bottom)
 

@@ -29,6 +29,8 @@ pub spec fn Retiming.maps(self, time: Fraction) -> Fraction {
   time.over(@speed.value()).plus(@offset.value())
 }
 
+pub spec fn Retiming.is_reversed(self) -> Bool { @speed.value().top < 0 }
+
 // Makes everything later by this much.
 pub fn Retiming.shift(take offset: Length) -> Retiming {
   claim every time: Fraction { result.maps(time) == time.plus(offset.value()) }
@@ -59,15 +61,23 @@ pub fn Retiming.place(from: Instant, to: Instant, take speed: Ratio = Ratio.from
     result.maps(from.value()) == to.value() and result.speed.value() == speed.value()
   }
 
+  claim if succeeds {
+    every time: Fraction {
+      result.maps(time) == to.value().plus(time.minus(from.value()).over(speed.value()))
+    }
+  }
+
   if speed.sign() == 0 { fail ZeroSpeed {} }
   scaled = Length { seconds: from.since_zero.seconds.over(speed) }
   proof agree(raw(scaled.value()).plus(raw(to.value()).minus(raw(scaled.value()))), raw(to.value()))
+  proof placing_regroups(from.value(), to.value(), speed.value())
   Retiming { speed, offset: to.since_zero.minus(scaled) }
 }
 
 // This retiming, followed by another.
 pub fn Retiming.then(self, next: Retiming) -> Retiming {
   claim every time: Fraction { result.maps(time) == next.maps(@maps(time)) }
+  claim result.speed.value() == @speed.value().times(next.speed.value())
 
   both = Retiming {
     speed: @speed.times(next.speed),
@@ -76,10 +86,7 @@ pub fn Retiming.then(self, next: Retiming) -> Retiming {
 
   prove every time: Fraction { both.maps(time) == next.maps(@maps(time)) } by {
     (first, second) = (@speed.value(), next.speed.value())
-    agree(
-      raw(time).over(raw(first).times(raw(second))),
-      raw(time).over(raw(first)).over(raw(second)),
-    )
+    algebra.over_regroups(time, first, second)
     algebra.over_distributes(time.over(first), @offset.value(), second)
     algebra.plus_regroups(
       time.over(first).over(second),
@@ -130,7 +137,11 @@ pub fn Retiming.span(self, span: Span) -> Span {
 
   claim (result.start.value(), result.end.value())
     == if end.below(start) { (end, start) } else { (start, end) }
+  claim (result.start.value(), result.end.value())
+    == if @is_reversed() { (end, start) } else { (start, end) }
 
+  proof @keeps_or_reverses_order(span.start.value(), span.end.value())
+  proof fraction.lowest_terms_are_unique(start, end)
   Span.between(@instant(span.start), @instant(span.end))
 }
 
@@ -142,6 +153,9 @@ pub fn Retiming.clock(self, clock: TickClock) -> TickClock {
   claim every tick: Int {
     result.time_of(direction * tick) == @maps(clock.time_of(tick))
   }
+
+  claim result.origin.value() == @maps(clock.origin.value())
+  claim result.rate.value() == clock.rate.value().times(@speed.value().magnitude())
 
   pace = @speed.times(Ratio.from_int(@speed.sign()))
   played = TickClock { rate: clock.rate.times(pace), origin: @instant(clock.origin) }
@@ -163,4 +177,29 @@ pub fn Retiming.clock(self, clock: TickClock) -> TickClock {
   }
 
   played
+}
+
+proof fn Retiming.keeps_or_reverses_order(self, a: Fraction, b: Fraction) {
+  claim @maps(a).order(@maps(b)) == if @is_reversed() { b.order(a) } else { a.order(b) }
+
+  speed = @speed.value()
+  if @is_reversed() {
+    algebra.dividing_reverses_order(a, b, speed)
+  } else {
+    algebra.dividing_keeps_order(a, b, speed)
+  }
+
+  algebra.adding_keeps_order(a.over(speed), b.over(speed), @offset.value())
+}
+
+proof fn placing_regroups(from: Fraction, to: Fraction, speed: Fraction) {
+  require speed.top != 0
+  claim every time: Fraction {
+    time.over(speed).plus(to.minus(from.over(speed))) == to.plus(time.minus(from).over(speed))
+  } by {
+    (t, f, s) = (raw(time), raw(from), raw(speed))
+    agree(t.minus(f).over(s), t.over(s).minus(f.over(s)))
+    (now, start, end) = (raw(time.over(speed)), raw(from.over(speed)), raw(to))
+    agree(now.plus(end.minus(start)), end.plus(now.minus(start)))
+  }
 }
