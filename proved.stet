@@ -142,7 +142,12 @@ pub fn touching_spans_still_touch(clock: TickClock, a: Span, b: Span) -> Bool {
   proved require a.end.value() == b.start.value()
   claim if succeeds { result }
 
-  clock.snap_nearest(a).span.touches(clock.snap_nearest(b).span)
+  follows(clock.snap_nearest(a), clock.snap_nearest(b))
+}
+
+// `touches` alone would let the two have changed places.
+fn follows(before: Snapped, after: Snapped) -> Bool {
+  before.span.touches(after.span) and before.end.count == after.start.count
 }
 
 // Cutting a span in two gives each of its ticks to exactly one half, and no other tick to either.
@@ -219,4 +224,70 @@ pub fn the_inverse_brings_a_span_back(retiming: Retiming, span: Span) -> Bool {
   proof instant_equality(back.start, span.start)
   proof instant_equality(back.end, span.end)
   back == span
+}
+
+pub fn retimed_spans_still_touch(retiming: Retiming, a: Span, b: Span) -> Bool {
+  proved require a.touches(b)
+  claim result
+
+  retiming.span(a).touches(retiming.span(b))
+}
+
+// In reverse they change places, and still share their edge.
+pub fn retimed_spans_still_touch_once_snapped(
+  retiming: Retiming,
+  clock: TickClock,
+  a: Span,
+  b: Span,
+) -> Bool {
+  proved require a.end.value() == b.start.value()
+  claim if succeeds { result }
+
+  (from_a, from_b) = (clock.snap_nearest(retiming.span(a)), clock.snap_nearest(retiming.span(b)))
+  if retiming.speed.sign() > 0 { follows(from_a, from_b) } else { follows(from_b, from_a) }
+}
+
+// Cutting the source in two doesn't change which ticks are played, or play any twice.
+pub fn no_retimed_tick_is_lost_or_counted_twice(
+  retiming: Retiming,
+  clock: TickClock,
+  whole: Span,
+  cut: Instant,
+  tick: Int,
+) -> Bool {
+  claim if succeeds { result }
+
+  before = clock.snap_nearest(retiming.span(Span(whole.start, cut)))
+  after = clock.snap_nearest(retiming.span(Span(cut, whole.end)))
+  times_counted(tick, before) + times_counted(tick, after)
+    == times_counted(tick, clock.snap_nearest(retiming.span(whole)))
+}
+
+// A clip that's placed by its first instant to be shown starts right where the last one ended.
+pub fn a_placed_clip_follows_the_last(
+  clock: TickClock,
+  last: Span,
+  source: Span,
+  speed: Ratio,
+) -> Bool {
+  claim if succeeds { result }
+
+  first_shown = if speed.sign() > 0 { source.start } else { source.end }
+  played = Retiming.place(first_shown, last.end, speed).span(source)
+  follows(clock.snap_nearest(last), clock.snap_nearest(played))
+}
+
+// Retiming a clock along with its ticks keeps them on it, so no rounding is needed.
+pub fn retimed_ticks_are_on_the_retimed_clock(
+  retiming: Retiming,
+  clock: TickClock,
+  tick: Int,
+) -> Bool {
+  proved require tick != Int.min_value()
+  claim succeeds and result
+
+  played = retiming.clock(clock)
+  number = retiming.speed.sign() * tick
+  proof played.position_is_undone(integer(number))
+  played.count(retiming.instant(clock.instant(tick))) == number
 }

@@ -112,7 +112,7 @@ pub fn TickClock.round(self, instant: Instant, rounding: Rounding) -> Rounded fa
   instant.since(@origin).round(@rate, rounding)
 }
 
-internal proof fn TickClock.position_is_undone(self, x: Fraction) {
+pub proof fn TickClock.position_is_undone(self, x: Fraction) {
   claim @time_at(@position(x)) == x and @position(@time_at(x)) == x
 
   algebra.scaling_is_undone(x.minus(@origin.value()), @rate.value())
