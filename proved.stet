@@ -208,8 +208,6 @@ pub fn a_chain_moves_a_clock_in_steps(first: Retiming, next: Retiming, clock: Ti
     (a, b) = (first.speed.value(), next.speed.value())
     algebra.magnitudes_multiply(a, b)
     algebra.times_regroups(clock.rate.value(), a.magnitude(), b.magnitude())
-    prove composed.rate.value() == stepped.rate.value()
-    prove composed.origin.value() == stepped.origin.value()
     ratio_equality(composed.rate.per_second, stepped.rate.per_second)
     instant_equality(composed.origin, stepped.origin)
   }

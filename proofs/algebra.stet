@@ -13,8 +13,6 @@ pub proof fn adding_is_undone(a: Fraction, b: Fraction) {
 pub proof fn integers_add(a: Int, b: Int) {
   claim integer(a).plus(integer(b)) == integer(a + b)
   claim integer(a).minus(integer(b)) == integer(a - b)
-
-  is_quotient(integer(a - b), a - b, 1)
 }
 
 pub proof fn over_distributes(a: Fraction, b: Fraction, c: Fraction) {

@@ -92,8 +92,4 @@ pub proof fn over_flips(a: Fraction, b: Fraction, top: Int, bottom: Int) {
   require (top, bottom) == if b.top > 0 { (b.bottom, b.top) } else { (-b.bottom, -b.top) }
   claim bottom > 0 and divisors.gcd(top, bottom) == 1
   claim a.times(Fraction { top, bottom }) == a.over(b)
-
-  sign = if b.top > 0 { 1 } else { -1 }
-  weights = divisors.bezout(b.top, b.bottom)
-  divisors.coprime_by_weights(top, bottom, weights.y * sign, weights.x * sign)
 }

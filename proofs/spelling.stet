@@ -37,9 +37,8 @@ pub proof fn reads_back(a: Fraction, max_digits: Int) {
   claim longest_half(a) <= written(a).size
 
   integer_reads_back(a.top, max_digits)
-  integer_reads_back(a.bottom, max_digits)
-  prove decimal(1) == "1"
-  cut_join(signed_decimal(a.top), '/', decimal(a.bottom))
+  integer_reads_back(a.bottom, max_digits)                 // Each half reads back by itself.
+  cut_join(signed_decimal(a.top), '/', decimal(a.bottom))  // The only slash is between them.
   is_quotient(a, a.top, a.bottom)
 }
 
@@ -47,6 +46,4 @@ proof fn integer_reads_back(n: Int, max_digits: Int) {
   claim number_in(signed_decimal(n), max_digits)
     == if digit_count(n) <= max_digits { some(n) } else { none }
   claim not signed_decimal(n).has('/')
-
-  decimal_back(max(n, -n))
 }

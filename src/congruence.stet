@@ -101,7 +101,7 @@ proof fn never_whole(start: Fraction, step: Fraction, nths: Int, left: Int) {
   require 0 < left < start.bottom, nths * start.bottom + left == start.top * step.bottom
   claim every i: Fraction { not is_whole_at(start, step, i) } by {
     j = start.plus(i.times(step)).top
-    term_is(start, step, i.top, j)
+    term_is(start, step, i.top, j)  // This turns "the term is j" into an equation of whole numbers.
 
     // A whole term would mean that the division left nothing over.
     divisors.one_quotient(start.bottom, nths, left, j * step.bottom - i.top * step.top, 0)

@@ -20,7 +20,6 @@ pub Ratio is Shown, FromText {
   fn text(self) -> Text {
     claim result == written(@value())
 
-    proof @bottom.equals_by_value(Whole(1))
     if @bottom == Whole(1) { "{@top}" } else { "{@top}/{@bottom}" }
   }
 

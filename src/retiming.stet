@@ -48,7 +48,6 @@ pub fn Retiming.at_speed(take speed: Ratio) -> Retiming fails ZeroSpeed {
   }
 
   if speed.sign() == 0 { fail ZeroSpeed {} }
-  prove every time: Fraction { time.plus(integer(0)) == time }
 
   Retiming { speed, offset: Length.zero() }
 }

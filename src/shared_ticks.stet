@@ -120,7 +120,6 @@ proof fn TickClock.first_in_cycle(self, first: Int, n: Int) {
   }
 
   agree(raw(integer(0)).over(raw(@rate.value())).plus(raw(@origin.value())), raw(@origin.value()))
-  @position_is_undone(integer(first))
   cycle_is(first, n, integer(first), 0)
   @keeps_order(integer(0), integer(first))
 }
