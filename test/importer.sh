@@ -22,5 +22,17 @@ done
 
 stet test
 
+# The package's claims have to be enough for a user's own.
+cat > src/deadline.stet <<'STET'
+import local/timebase { Instant, Span }
+
+pub fn ends_by(span: Span, deadline: Instant) -> Bool {
+  claim if result { span.start.value().at_most(deadline.value()) }
+
+  not deadline.is_before(span.end)
+}
+STET
+stet prove src/deadline.stet
+
 # proofs/found isn't copied, so a claim that needs a saved proof would be lost to an importer.
 stet prove deps
