@@ -137,7 +137,9 @@ pub fn Whole.divide(self, divisor: Whole) -> Division {
     return Division { quotient: Whole(a.floor_div(b)), remainder: Whole(a.floor_mod(b)) }
   }
 
-  division = @to_big().div_rem_floor(divisor.to_big()) else panic("the divisor is positive")
+  answer = @to_big().div_rem_floor(divisor.to_big())
+  prove answer is not none  // No claim covers a call that panics, so this rules the panic out.
+  division = answer else panic("the divisor is positive")
   Division {
     quotient: Whole.from_big(division.quotient),
     remainder: Whole.from_big(division.remainder),
