@@ -77,20 +77,41 @@ denominator grows, and a sum over 3,000 unrelated rates takes 13 ms in all.
 
 ## What's proved
 These hold for all counts and rates, of any size. The claims are written in the school arithmetic of
-proofs/fraction.stet, and rely on those of Stet's `big` package.
-- Instants, lengths and spans compare, add and subtract exactly. Adding two converted counts gives
-  the same length as converting their total.
+proofs/fraction.stet, and the laws about several calls are in proved.stet.
+- Instants and lengths compare, add and subtract exactly, and spans compare, move, overlap and join
+  exactly. Adding two converted counts gives the same length as converting their total.
+- Two instants, lengths, spans, rates or ratios are `==`, and the same key in a Map, just when their
+  values are equal.
 - `count` fails as inexact just when the time is between two ticks, and otherwise gives the exact
   count if it fits an Int. `round` and the snaps pick the right tick and report the true error, and
-  `is_exact` is true just when that's zero.
+  `is_exact` is true just when that's zero. `Inexact` and `TooLarge` hold the true number of ticks.
 - Spans that touched still touch after `snap_nearest`. If a span is cut in two, each of its ticks
-  goes to exactly one half.
+  goes to exactly one half. Both hold if the spans are retimed first, at any speed or in reverse.
 - `snap_inward` never reaches outside the span, and `snap_outward` always covers it.
 - A common rate counts both operands exactly, and no slower rate does.
-- Composed retimings move every instant as they would one after the other, and `inverse` moves it
-  back.
+- Composed retimings move every instant, length, span and clock as they would one after the other,
+  and `inverse` moves an instant or a span back. A retimed tick is a tick of the retimed clock.
+- `place` plays `from` at `to`, and everything else at the given speed from there. A clip that's
+  placed to start where another ends still touches it after `snap_nearest`.
 - Both clocks tick at the instant that `next_tick_with` gives, and at no earlier one since `after`.
-  It's none only if they never tick together.
+  It's none only if they never tick together. The clock from `shared_with` ticks just when both do,
+  and its origin is the first such tick at or after the first clock's origin.
+- `Ratio.parse` reads back what a Ratio prints, unless a half has more than `max_digits` digits, and
+  then it gives none. It accepts only a whole number or a fraction, and gives its exact value.
+  A Ratio of any size reads back from `bytes.encode`.
 
-Printing, parsing, the numbers inside a failure and the origin that `shared_with` picks are only
-tested. The tests also compare the package with a plain model that walks from tick to tick.
+The proofs rely on the claims of std, including its Maps, and of Stet's `big` package. They cover
+the calls that return, so not one that runs out of memory, and they say nothing about speed. A snap
+that fails with `TooLarge` has no result, so the laws about snapped spans don't speak of it.
+
+## What's only tested
+- A Ratio's trip through JSON. Its text and the reader of that text are proved, but not the two
+  together with JSON around them.
+- How the other types print, and the failures' messages.
+- That equal clocks, or equal retimings, are the same key in a Map.
+- That the package works inside another project. test/importer.sh adds it to a new one, runs the
+  example above, the demo and tests/ there, and proves the package's claims again.
+
+timebase.tests also compares the package with a plain model that counts in whole numbers, which
+would catch a mistake in the claims' own arithmetic. `stet prove --thorough` and then
+`stet test --thorough --scripts` check everything.
