@@ -82,6 +82,12 @@ test "a snap that's too large reports the first edge that doesn't fit" {
     and "{e.count}" == "18446744073709551614"
 }
 
+test "a span between two ticks has no inward snap, even if an Int can't number those ticks" {
+  last = Instant(Int.max_value(), audio)
+  between = Span(last.plus(Length(1, Rate(192_000))), last.plus(Length(3, Rate(192_000))))
+  expect TickClock(audio).snap_inward(between) is none
+}
+
 test "the next tick is strictly later" {
   expect camera.next_tick(Instant(99, audio)) == Instant(100, audio)
   expect camera.next_tick(Instant(100, audio)) == Instant(2020, audio)
