@@ -83,6 +83,43 @@ test "snapping agrees with the model" (stream: Stream, a: Edge, b: Edge) {
     == if first <= last { some(stream.snapped(start, end, first, last)) } else { none }
 }
 
+// Which ticks an answer runs between, or which one was too large.
+type Outcome = ticks(i128, i128) | no_ticks | too_large(i128?)
+
+fn outcome_of(snap: fn() -> Snapped? fails TooLarge) -> Outcome {
+  answer = snap() catch e { return :too_large(e.count.to_i128()) }
+  snapped = answer else return :no_ticks
+  :ticks(snapped.start.count, snapped.end.count)
+}
+
+fn expected_outcome(first: i128, last: i128) -> Outcome {
+  if last < first { return :no_ticks }
+  if Int.of(first) is none { return :too_large(first) }
+  if Int.of(last) is none { :too_large(last) } else { :ticks(first, last) }
+}
+
+type Quarters = Int where -8 <= it <= 8
+
+test "snapping agrees with the model where the counts outgrow an Int" (
+  stream: Stream,
+  a: Quarters,
+  b: Quarters,
+) {
+  start = stream.time_of(0) + min(a, b) * stream.period() / 4
+  end = stream.time_of(0) + max(a, b) * stream.period() / 4
+
+  // Moving a span by whole ticks adds that many to each count.
+  far = each(Int.min_value(), Int.max_value())
+  span = Span(at(start), at(end)).plus(Length(far, stream.rate()))
+  (clock, moved) = (stream.clock(), i128(far))
+  expect outcome_of(() => clock.snap_nearest(span))
+    == expected_outcome(moved + stream.nearest_tick(start), moved + stream.nearest_tick(end))
+  expect outcome_of(() => clock.snap_outward(span))
+    == expected_outcome(moved + stream.tick_before(start), moved + stream.tick_after(end))
+  expect outcome_of(() => clock.snap_inward(span))
+    == expected_outcome(moved + stream.tick_after(start), moved + stream.tick_before(end))
+}
+
 test "the common rate of two lengths has the longest tick that goes into both" (
   a: Units,
   b: Units,

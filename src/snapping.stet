@@ -81,6 +81,11 @@ pub fn TickClock.snap_outward(self, span: Span) -> Snapped fails TooLarge {
   @between(@round(span.start, :floor), @round(span.end, :ceiling))
 }
 
+// Whether a tick happens inside a span, or at either of its edges.
+pub spec fn TickClock.is_reached(self, span: Span, tick: Int) -> Bool {
+  span.start.value().at_most(@time_of(tick)) and @time_of(tick).at_most(span.end.value())
+}
+
 // The longest span of whole ticks inside this one. It's empty if the span reaches just one tick,
 // and none if it lies between two, since even an empty answer would then be outside it.
 pub fn TickClock.snap_inward(self, span: Span) -> Snapped? fails TooLarge {
@@ -99,6 +104,16 @@ pub fn TickClock.snap_inward(self, span: Span) -> Snapped? fails TooLarge {
       and snapped.span.end.value().at_most(span.end.value())
   }
 
+  // It answers with all of the ticks that the span reaches, and names no other, even in a failure.
+  claim if fails TooLarge(e) { @is_reached(span, e.count.value()) }
+  claim if succeeds {
+    every tick: Int {
+      @is_reached(span, tick)
+        == (result is some(snapped) and snapped.start.count <= tick <= snapped.end.count)
+    }
+  }
+
+  proof @reaches_between_roundings(span)
   first = @round(span.start, :ceiling)
   last = @round(span.end, :floor)
   if last.count < first.count { none } else { @between(first, last) }
@@ -123,4 +138,16 @@ proof fn TickClock.nearest_keeps_order(self, a: Fraction, b: Fraction) {
   @keeps_order(x, y)
   (m, n) = (rounded(x, :nearest), rounded(y, :nearest))
   scaling_keeps_order(2 * m - 1, 2 * n + 1, x.bottom * y.bottom)
+}
+
+proof fn TickClock.reaches_between_roundings(self, span: Span) {
+  claim every tick: Int {
+    @is_reached(span, tick)
+      == (@tick_for(span.start, :ceiling) <= tick <= @tick_for(span.end, :floor))
+  } by {
+    @position_is_undone(span.start.value())
+    @position_is_undone(span.end.value())
+    @keeps_order(@position(span.start.value()), integer(tick))
+    @keeps_order(integer(tick), @position(span.end.value()))
+  }
 }
