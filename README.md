@@ -87,7 +87,8 @@ proofs/fraction.stet, and the laws about several calls are in proved.stet.
   `is_exact` is true just when that's zero. `Inexact` and `TooLarge` hold the true number of ticks.
 - Spans that touched still touch after `snap_nearest`. If a span is cut in two, each of its ticks
   goes to exactly one half. Both hold if the spans are retimed first, at any speed or in reverse.
-- `snap_inward` never reaches outside the span, and `snap_outward` always covers it.
+- `snap_inward` never reaches outside the span, and `snap_outward` always covers it. `snap_inward`
+  is none just when the span reaches no tick, and otherwise runs from the first to the last it does.
 - A common rate counts both operands exactly, and no slower rate does.
 - Composed retimings move every instant, length, span and clock as they would one after the other,
   and `inverse` moves an instant or a span back. A retimed tick is a tick of the retimed clock.

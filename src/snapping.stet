@@ -92,7 +92,7 @@ pub fn TickClock.snap_inward(self, span: Span) -> Snapped? fails TooLarge {
   spec start = @tick_for(span.start, :ceiling)
   spec end = @tick_for(span.end, :floor)
 
-  claim succeeds == (fits_int(start) and fits_int(end))
+  claim succeeds == (end < start or (fits_int(start) and fits_int(end)))
   claim if fails TooLarge(e) {
     e.count.value() == if fits_int(start) { end } else { start }
   }
@@ -111,12 +111,17 @@ pub fn TickClock.snap_inward(self, span: Span) -> Snapped? fails TooLarge {
       @is_reached(span, tick)
         == (result is some(snapped) and snapped.start.count <= tick <= snapped.end.count)
     }
+  } by {
+    @reaches_between_roundings(span, tick)
   }
 
-  proof @reaches_between_roundings(span)
-  first = @round(span.start, :ceiling)
-  last = @round(span.end, :floor)
-  if last.count < first.count { none } else { @between(first, last) }
+  proof @reaches_between_roundings(span, start)
+  proof @reaches_between_roundings(span, end)
+
+  // This is settled first, since ticks that are outside the span don't have to fit an Int.
+  (first, last) = (round(@ticks(span.start), :ceiling), round(@ticks(span.end), :floor))
+  if last.minus(first).sign() < 0 { return none }
+  @between(@round(span.start, :ceiling), @round(span.end, :floor))
 }
 
 fn TickClock.between(self, take start: Rounded, take end: Rounded) -> Snapped {
@@ -140,14 +145,21 @@ proof fn TickClock.nearest_keeps_order(self, a: Fraction, b: Fraction) {
   scaling_keeps_order(2 * m - 1, 2 * n + 1, x.bottom * y.bottom)
 }
 
-proof fn TickClock.reaches_between_roundings(self, span: Span) {
-  claim every tick: Int {
-    @is_reached(span, tick)
-      == (@tick_for(span.start, :ceiling) <= tick <= @tick_for(span.end, :floor))
-  } by {
-    @position_is_undone(span.start.value())
-    @position_is_undone(span.end.value())
-    @keeps_order(@position(span.start.value()), integer(tick))
-    @keeps_order(integer(tick), @position(span.end.value()))
-  }
+proof fn TickClock.reaches_between_roundings(self, span: Span, tick: Int) {
+  claim @is_reached(span, tick)
+    == (@tick_for(span.start, :ceiling) <= tick <= @tick_for(span.end, :floor))
+
+  (start, end) = (@position(span.start.value()), @position(span.end.value()))
+  @position_is_undone(span.start.value())
+  @position_is_undone(span.end.value())
+  @keeps_order(start, integer(tick))
+  @keeps_order(integer(tick), end)
+  rounding_keeps_sides(start, tick)
+  rounding_keeps_sides(end, tick)
+}
+
+// Rounding up or down never takes a position past a tick.
+proof fn rounding_keeps_sides(position: Fraction, tick: Int) {
+  claim position.at_most(integer(tick)) == (rounded(position, :ceiling) <= tick)
+  claim integer(tick).at_most(position) == (tick <= rounded(position, :floor))
 }
