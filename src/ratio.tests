@@ -80,3 +80,13 @@ test "text and JSON read back 5,000 digits on either side of the slash, and refu
   expect json.try_decode<Ratio>(json.encode(too_long)) is none
   expect Ratio.parse("{too_long}", max_digits: 5001) == too_long
 }
+
+// What the JSON reader says is wrong with this text, or none if it reads it.
+fn refusal_of(text: Str) -> Text? {
+  _ = json.decode<Ratio>(json.encode(text)) catch e { return "{e}" }
+  none
+}
+
+test "JSON says that a fraction was refused for its length" {
+  expect refusal_of("1/{nines(5001)}") is some(refusal) and refusal.contains("5,000 digits")
+}
