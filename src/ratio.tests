@@ -90,3 +90,25 @@ fn refusal_of(text: Str) -> Text? {
 test "JSON says that a fraction was refused for its length" {
   expect refusal_of("1/{nines(5001)}") is some(refusal) and refusal.contains("5,000 digits")
 }
+
+// The most digits that a refusal says a half may have, or none if it gives no limit.
+fn limit_in(refusal: Str) -> Int? {
+  words = refusal.words().list()
+  at = try words.find("digits")
+  (try words.get(at - 1)).replace(",", "").to_int()
+}
+
+type Digits = Int where 1 <= it <= 10_000
+
+test "JSON reads every fraction that meets the rule in its refusals, and no other" (
+  above: Digits,
+  below: Digits,
+  is_negative: Bool,
+) {
+  limit = limit_in(refusal_of("not a fraction") else panic("it's refused"))
+  top = Ratio(if is_negative { -1 } else { 1 }, 1).times(nines(above))
+  bottom = Ratio.from_big(big.Integer.from_int(10).pow(below - 1))
+  ratio = top.divided_by(bottom)
+  is_allowed = if limit is some(most) { above <= most and below <= most } else { true }
+  expect json.try_decode<Ratio>(json.encode(ratio)) == if is_allowed { some(ratio) } else { none }
+}
