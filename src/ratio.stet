@@ -15,7 +15,7 @@ Ratio is Equal
 // It's written as "30000/1001" or "25". Decimals aren't read, since "29.97" nearly always stands
 // for 30000/1001, and taking it at its word would drift.
 pub Ratio is Shown, FromText {
-  misfit = "must be a whole number or a fraction, such as 30000/1001"
+  misfit = "must be a whole number or a fraction, such as 30000/1001, of up to 5,000 digits a side"
 
   fn text(self) -> Text {
     claim result == written(@value())
