@@ -59,6 +59,19 @@ test "a sum across rates agrees with the model" (parts: List<(i16, Stream)>) {
   expect total == lasting(units)
 }
 
+// So few that spans often share an edge, or are empty.
+type Few = Int where -2 <= it <= 2
+
+test "spans touch, overlap and join as the model's do" (a: Few, b: Few, c: Few, d: Few) {
+  (one, other) = (Span.between(at(a), at(b)), Span.between(at(c), at(d)))
+  (last_start, first_end) = (max(min(a, b), min(c, d)), min(max(a, b), max(c, d)))
+  around_both = Span(at(min(min(a, b), min(c, d))), at(max(max(a, b), max(c, d))))
+  expect one.touches(other) == (max(a, b) == min(c, d) or max(c, d) == min(a, b))
+  expect one.overlap(other)
+    == if last_start < first_end { some(Span(at(last_start), at(first_end))) } else { none }
+  expect one.joined(other) == if last_start <= first_end { some(around_both) } else { none }
+}
+
 test "a conversion is exact just when the model lands on a tick" (stream: Stream, edge: Edge) {
   time = stream.time_at(edge)
   expect stream.clock().round(at(time), each(Rounding.all)).is_exact() == stream.ticks_at(time)

@@ -112,6 +112,12 @@ pub fn Span.joined(self, other: Span) -> Span? {
     every time: Fraction { whole.holds(time) == (@holds(time) or other.holds(time)) }
   }
 
+  // An empty span holds no time, so the claim above doesn't say where it is.
+  claim if result is some(whole) {
+    (whole.start.value() == @start.value() or whole.start.value() == other.start.value())
+      and (whole.end.value() == @end.value() or whole.end.value() == other.end.value())
+  }
+
   if @end.is_before(other.start) or other.end.is_before(@start) { return none }
   Span { start: earlier(@start, other.start), end: later(@end, other.end) }
 }

@@ -33,6 +33,12 @@ test "spans that touch can be joined, and don't overlap" {
   expect video.joined(sound) == samples(0, 9000) and sound.joined(video) == samples(0, 9000)
 }
 
+test "joining empty spans leaves them where they were" {
+  expect frames(5, 5).joined(samples(8008, 8008)) == frames(5, 5)
+  expect frames(5, 5).joined(frames(0, 5)) == frames(0, 5)
+  expect frames(5, 5).joined(frames(6, 6)) is none
+}
+
 test "a fraction of a sample is still a gap, or an overlap" {
   expect not frames(0, 1).touches(samples(each(1601, 1602), 2000))
   expect frames(0, 1).joined(samples(1602, 2000)) is none
