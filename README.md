@@ -81,7 +81,7 @@ proofs/fraction.stet, and the laws about several calls are in proved.stet.
 - Instants and lengths compare, add and subtract exactly, and spans compare, move, overlap and join
   exactly. Adding two converted counts gives the same length as converting their total.
 - Two instants, lengths, spans, rates or ratios are `==`, and the same key in a Map, just when their
-  values are equal.
+  values are equal. So are two clocks, by rate and origin, and two retimings, by speed and offset.
 - `count` fails as inexact just when the time is between two ticks, and otherwise gives the exact
   count if it fits an Int. `round` and the snaps pick the right tick and report the true error, and
   `is_exact` is true just when that's zero. `Inexact` and `TooLarge` hold the true number of ticks.
@@ -109,7 +109,6 @@ that fails with `TooLarge` has no result, so the laws about snapped spans don't 
 - A Ratio's trip through JSON. Its text and the reader of that text are proved, but not the two
   together with JSON around them.
 - How the other types print, and the failures' messages.
-- That equal clocks, or equal retimings, are the same key in a Map.
 - That the package works inside another project. test/importer.sh adds it to a new one, runs the
   example above, the demo and tests/ there, and proves the package's claims again.
 

@@ -51,6 +51,23 @@ pub fn rates_are_equal_by_value(a: Rate, b: Rate) -> Bool {
   is_same_just_when(a.per_second.compare(b.per_second) == 0, a, b)
 }
 
+pub fn clocks_are_equal_by_value(a: TickClock, b: TickClock) -> Bool {
+  claim result
+
+  proof ratio_equality(a.rate.per_second, b.rate.per_second)
+  proof instant_equality(a.origin, b.origin)
+  has_same_rate = a.rate.per_second.compare(b.rate.per_second) == 0
+  is_same_just_when(has_same_rate and a.origin.compare(b.origin) == 0, a, b)
+}
+
+pub fn retimings_are_equal_by_value(a: Retiming, b: Retiming) -> Bool {
+  claim result
+
+  proof ratio_equality(a.speed, b.speed)
+  proof ratio_equality(a.offset.seconds, b.offset.seconds)
+  is_same_just_when(a.speed.compare(b.speed) == 0 and a.offset.compare(b.offset) == 0, a, b)
+}
+
 fn is_same_just_when<T: Key + Copy + Owned>(is_equal: Bool, a: T, b: T) -> Bool {
   var map = Map<T, Int>()
   map[a] = 1
