@@ -104,6 +104,17 @@ pub proof fn a_ratio_reads_back_from_bytes(ratio: Ratio) {
   claim bytes.try_decode<Ratio>(bytes.encode(ratio)) == ratio
 }
 
+// A function's own claims take its arguments as given, so they'd hold with any defaults.
+pub fn the_defaults_change_nothing(ticks: Int, from: Instant, to: Instant) -> Bool {
+  proved require ticks > 0
+  claim succeeds and result
+
+  rate = Rate(ticks)
+  rate.per_second.compare(Ratio.from_int(ticks)) == 0
+    and TickClock(rate).origin.compare(Instant.zero()) == 0
+    and Retiming.place(from, to).speed.compare(Ratio.from_int(1)) == 0
+}
+
 // Converting the parts and adding them is the same as converting the total.
 pub fn adding_never_drifts(a: Int, b: Int, total: Int, rate: Rate) -> Bool {
   proved require total == a + b
