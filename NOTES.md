@@ -7,6 +7,10 @@
   Arithmetic never has to pick, because a value is an exact time and doesn't remember its rate.
 - **Does "next tick together" include now?** Here it doesn't. The answer is strictly later, so
   passing it back in gives the one after.
+- **In reverse, is a tick a point or a frame?** Here it's a point, so `Retiming.clock` takes tick n
+  to -n, and a reversed span holds what was its end and not its start. Someone who looks frames up
+  by their instants is then one frame out, and has to go by spans. The other choice is a call that
+  takes a frame's number to a frame's number.
 - **Should JSON read back a time of any size?** Here it doesn't. JSON may come from outside, and
   reducing a long fraction is slow, so its reader stops at 5,000 digits. `json.encode` still writes
   a longer one, such as a sum over 3,000 unrelated rates.

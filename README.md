@@ -64,6 +64,8 @@ demo/main.stet is a whole program, which cuts three clips together and finds the
   error beside its count. `:nearest` sends a time that's exactly halfway to the later tick.
 - **Add first and round last.** Rounded lengths drift if you add them up. To share ticks out among
   clips, snap their spans.
+- **In reverse, retime a frame's span and not its instant.** A frame's start becomes its end, so
+  going by instants plays frames 4, 3, 2, 1 of the clip `0..4`, and going by spans plays 3, 2, 1, 0.
 - **Times never overflow,** since they grow as they need to. A count that doesn't fit an Int fails
   with `TooLarge`, which holds it as a `big.Integer`.
 - **To save a time exactly,** save its Ratio, such as `length.seconds`, which prints and reads back

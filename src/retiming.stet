@@ -145,7 +145,7 @@ pub fn Retiming.span(self, span: Span) -> Span {
 }
 
 // When the ticks of one of the source's clocks are played. A clock always counts forward, so in
-// reverse, tick n becomes tick -n.
+// reverse, tick n becomes tick -n, and the frame that starts at tick n becomes frame -n - 1.
 pub fn Retiming.clock(self, clock: TickClock) -> TickClock {
   spec direction = @speed.value().order(integer(0))
 

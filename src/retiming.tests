@@ -44,6 +44,14 @@ test "in reverse, a cut that's halfway between two ticks still goes to the later
   expect snapped == [seconds(3, 4), seconds(1, 3), seconds(1, 1), seconds(-1, 1)]
 }
 
+test "in reverse, a frame is found by its span, since its instant leads to the frame after" {
+  frames = TickClock(film)
+  back = Retiming.place(frames.instant(4), Instant.zero(), Ratio(-1, 1)).inverse()
+  played = [0, 1, 2, 3]
+  expect played.map(n => back.span(frames.span(n, n + 1)).start.count(film)) == [3, 2, 1, 0]
+  expect played.map(n => back.instant(frames.instant(n)).count(film)) == [4, 3, 2, 1]
+}
+
 test "a speed can't be zero" {
   expect Retiming.at_speed(Ratio(0, 1)) fails ZeroSpeed {}
   expect Retiming.place(second(1), second(2), Ratio(0, 1)) fails ZeroSpeed {}
