@@ -13,7 +13,8 @@
   takes a frame's number to a frame's number.
 - **Should JSON read back a time of any size?** Here it doesn't. JSON may come from outside, and
   reducing a long fraction is slow, so its reader stops at 5,000 digits. `json.encode` still writes
-  a longer one, such as a sum over 3,000 unrelated rates.
+  a longer one, such as a sum over 600 measured rates, and that whole document then can't be read
+  as its type. The other choice is no limit, as with bytes, where 320 KB of input costs 2 s.
 
 ## Rules that must always hold
 1. Times compare, add and subtract exactly, whatever rates they were counted in, so nothing drifts.
@@ -40,4 +41,6 @@
 - `Ratio.parse` refuses decimals such as "29.97", which nearly always stands for 30000/1001. Either
   half may have a sign or leading zeros, as in "1/-2". It reads up to 5,000 digits on each side of
   the slash, not counting the sign, unless it's given another limit.
-- If neither edge of a snap fits an Int, `TooLarge` holds the start's count.
+- In JSON a Ratio is a string, even if it's whole, so `"25"` is read and `25` is refused.
+- If neither edge of a snap fits an Int, `TooLarge` holds the start's count. A span between two
+  ticks has no inward edges, so there `snap_inward` gives none however far out it is.

@@ -69,9 +69,11 @@ demo/main.stet is a whole program, which cuts three clips together and finds the
 - **Times never overflow,** since they grow as they need to. A count that doesn't fit an Int fails
   with `TooLarge`, which holds it as a `big.Integer`.
 - **To save a time exactly,** save its Ratio, such as `length.seconds`, which prints and reads back
-  as `1001/30000`. Text and JSON are read up to 5,000 digits on each side of the slash, which a sum
-  over 3,000 unrelated rates exceeds. For more, save it with `bytes.encode`, or pass `Ratio.parse` a
-  larger `max_digits`.
+  as `1001/30000`. Text and JSON are read up to 5,000 digits on each side of the slash, though
+  longer ones are written. A sum over 600 measured rates, such as 48,000.007919 Hz, is already too
+  long. For more, save it with `bytes.encode`, or pass `Ratio.parse` a larger `max_digits`.
+- **Limit the size of bytes from outside.** Their reader has no limit on digits, and its time grows
+  with their square. A Ratio of 10 KB takes 2 ms to read, and one of 320 KB takes 2 s.
 - **To come from a `Duration`,** write `Length(duration.micros(), Rate(1_000_000))`.
 
 The calls in bench/main.stet take 0.5 to 2 µs each on one server core. They get slower as a time's
@@ -111,7 +113,7 @@ that fails with `TooLarge` has no result, so the laws about snapped spans don't 
 ## What's only tested
 - A Ratio's trip through JSON. Its text and the reader of that text are proved, but not the two
   together with JSON around them.
-- How the other types print, and the failures' messages.
+- How the other types print, and the failures' messages, including the limit that JSON's gives.
 - That the package works inside another project. test/importer.sh adds it to a new one, runs the
   example above, the demo and tests/ there, and proves the package's claims again.
 

@@ -92,3 +92,15 @@ test "a time and a rate are saved by their ratios" {
   instant = Instant { since_zero: Length { seconds: read.seconds } }
   expect instant.count(Rate.from_ratio(read.rate)) == -1
 }
+
+test "a total over 600 measured rates is too long for JSON, and can be saved in the other ways" {
+  var total = Length.zero()
+  for n in 1..=600 {
+    total = total.plus(Length(1000, Rate(48_000_000_000 + 7919 * n, 1_000_000)))
+  }
+
+  marker = Marker { seconds: total.seconds, rate: film.per_second }
+  expect json.try_decode<Marker>(json.encode(marker)) is none
+  expect bytes.try_decode<Marker>(bytes.encode(marker)) == marker
+  expect Ratio.parse("{total.seconds}", max_digits: 10_000) == total.seconds
+}
