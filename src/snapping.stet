@@ -115,12 +115,15 @@ pub fn TickClock.snap_inward(self, span: Span) -> Snapped? fails TooLarge {
     @reaches_between_roundings(span, tick)
   }
 
-  proof @reaches_between_roundings(span, start)
-  proof @reaches_between_roundings(span, end)
-
   // This is settled first, since ticks that are outside the span don't have to fit an Int.
   (first, last) = (round(@ticks(span.start), :ceiling), round(@ticks(span.end), :floor))
   if last.minus(first).sign() < 0 { return none }
+  proof {
+    // Both edges are now ticks that the span reaches, so a failure can only name one of those.
+    @reaches_between_roundings(span, start)
+    @reaches_between_roundings(span, end)
+  }
+
   @between(@round(span.start, :ceiling), @round(span.end, :floor))
 }
 
@@ -151,7 +154,6 @@ proof fn TickClock.reaches_between_roundings(self, span: Span, tick: Int) {
 
   (start, end) = (@position(span.start.value()), @position(span.end.value()))
   @position_is_undone(span.start.value())
-  @position_is_undone(span.end.value())
   @keeps_order(start, integer(tick))
   @keeps_order(integer(tick), end)
   rounding_keeps_sides(start, tick)
