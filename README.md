@@ -101,7 +101,7 @@ proofs/fraction.stet, and the laws about several calls are in proved.stet.
 - Both clocks tick at the instant that `next_tick_with` gives, and at no earlier one since `after`.
   It's none only if they never tick together. The clock from `shared_with` ticks just when both do,
   and its origin is the first such tick at or after the first clock's origin.
-- Unless you say otherwise, a rate is per second, a clock starts at zero and `place` has a speed of 1.
+- By default, a rate is per second, a clock starts at zero and `place` has a speed of 1.
 - `Ratio.parse` reads back what a Ratio prints, unless a half has more than `max_digits` digits, and
   then it gives none. It accepts only a whole number or a fraction, and gives its exact value.
   A Ratio of any size reads back from `bytes.encode`.
