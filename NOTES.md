@@ -1,20 +1,7 @@
 # Notes
 
 ## Open questions about the spec
-- **What are the "operands" of a common rate?** They could be two rates or two values. One second
-  of 24 fps and one second of 25 fps need 600 ticks a second as rates, and 1 as values. The package
-  answers both: `Rate.common` for rates, and `common_rate` on lengths and instants for values.
-  Arithmetic never has to pick, because a value is an exact time and doesn't remember its rate.
-- **Does "next tick together" include now?** Here it doesn't. The answer is strictly later, so
-  passing it back in gives the one after.
-- **In reverse, is a tick a point or a frame?** Here it's a point, so `Retiming.clock` takes tick n
-  to -n, and a reversed span holds what was its end and not its start. Someone who looks frames up
-  by their instants is then one frame out, and has to go by spans. The other choice is a call that
-  takes a frame's number to a frame's number.
-- **Should JSON read back a time of any size?** Here it doesn't. JSON may come from outside, and
-  reducing a long fraction is slow, so its reader stops at 5,000 digits. `json.encode` still writes
-  a longer one, such as a sum over 600 measured rates, and that whole document then can't be read
-  as its type. The other choice is no limit, as with bytes, where 320 KB of input costs 2 s.
+None.
 
 ## Rules that must always hold
 1. Times compare, add and subtract exactly, whatever rates they were counted in, so nothing drifts.
@@ -29,18 +16,49 @@
 8. Equal times are `==`, and are the same key in a Map.
 9. A saved Ratio reads back as the same value. Text that's over the limit on digits is refused, and
    never read as another value.
+10. Every tick in a clip's snapped span shows that clip, and no other tick does. It never shows a
+    source tick wholly outside the part that the clip uses, at any speed, forward or in reverse.
+11. A track's clips never overlap. Whatever an edit doesn't clear plays just as it did, moved by
+    exactly the time inserted or removed before it. So a cut never changes the source tick that any
+    tick shows, or its error.
 
 ## Other rules
+- There's a common rate for rates, `Rate.common`, and one for values, `common_rate`. One second of
+  24 fps and one of 25 fps need 600 ticks a second as rates, and 1 as values.
+- "Next" is strictly later, so passing an answer back in gives the one after.
+- JSON keeps its limit of 5,000 digits a side, since it may come from outside and reducing a long
+  fraction is slow. A document with a longer Ratio is written, but can't be read as its type.
 - A rate's ticks and seconds both have to be positive. A speed may be negative, but not zero.
 - A span may be empty, but can't end before it starts.
 - `snap_inward` gives none for a span that lies between two ticks, and an empty span for one that
   reaches just one. `snap_outward` gives an empty span between two ticks the whole tick around it.
 - A clock's ticks go on forever both ways, so two clocks may tick together before either's origin.
 - The `common_rate` of two zeros is none, since no rate is the slowest.
-- In reverse, a span's end becomes its start, and a clock's tick n becomes tick -n.
+- A retimed tick is a point. In reverse, a span's end becomes its start, and a clock's tick n
+  becomes tick -n.
 - `Ratio.parse` refuses decimals such as "29.97", which nearly always stands for 30000/1001. Either
   half may have a sign or leading zeros, as in "1/-2". It reads up to 5,000 digits on each side of
   the slash, not counting the sign, unless it's given another limit.
 - In JSON a Ratio is a string, even if it's whole, so `"25"` is read and `25` is refused.
 - If neither edge of a snap fits an Int, `TooLarge` holds the start's count. A span between two
   ticks has no inward edges, so there `snap_inward` gives none however far out it is.
+
+### Tracks
+- A clip's span may start or end between ticks, and names may repeat. An empty span or a zero speed
+  is refused, and a clip with both is refused as empty. A negative speed plays it from its end.
+- Append puts a clip where the latest one ends, or at zero on an empty track. Overwrite and insert
+  take any instant, even one before zero, in a gap or past the end.
+- Overwrite replaces whatever played during the clip. Insert moves everything from its instant on
+  later by the time that the clip takes. Lift clears a span, and remove also moves everything after
+  it earlier by the span's whole length, whether or not anything played there.
+- A cut at an edge or in a gap changes nothing, and nor does lifting or removing an empty span.
+- A clip that's covered in part is trimmed or split, and its pieces keep its name, clock and speed.
+  Pieces never rejoin, and none is empty.
+- A source tick lasts until the next. At an instant exactly between two, it's the one about to play.
+- A track is played out as its clips and the gaps between them, each snapped to the nearest ticks,
+  even if it gets none. The time before the first clip and after the last isn't a gap.
+- A tick shows what's playing just before its middle. Its error is its instant, less the instant at
+  which that source tick would begin to play if the clip were untrimmed.
+- An edit never fails. A lookup fails with `TooLarge` only if the source tick that it would give
+  doesn't fit an Int, and playing out fails with the first edge that doesn't.
+- Appending and looking up don't go through the whole track.
