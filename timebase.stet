@@ -9,14 +9,17 @@ pub module
 must only panic explicitly
 
 import ./proofs/fraction
+import ./src/clip
 import ./src/instant
 import ./src/length
+import ./src/placed_clip
 import ./src/rate
 import ./src/ratio
 import ./src/retiming
 import ./src/rounding
 import ./src/span
 import ./src/tick_clock
+import ./src/track
 
 pub type Rate = rate.Rate
 pub type Instant = instant.Instant
@@ -25,6 +28,11 @@ pub type Span = span.Span
 pub type TickClock = tick_clock.TickClock
 pub type Retiming = retiming.Retiming
 pub type Ratio = ratio.Ratio
+
+// A track of clips, and what it reports.
+pub type Clip = clip.Clip
+pub type Track = track.Track
+pub type PlacedClip = placed_clip.PlacedClip
 
 // How to round, and what rounding reports.
 pub type Rounding = rounding.Rounding
@@ -39,6 +47,7 @@ pub type TooLarge = rounding.TooLarge
 pub type InvalidRate = rate.InvalidRate
 pub type EndsBeforeStart = span.EndsBeforeStart
 pub type ZeroSpeed = retiming.ZeroSpeed
+pub type EmptyClip = clip.EmptyClip
 pub type DivisionByZero = ratio.DivisionByZero
 
 // The numbers that the claims are written in, for your own proofs.

@@ -2,8 +2,8 @@
 // were no longer public.
 
 import timebase {
-  DivisionByZero, EndsBeforeStart, Inexact, Instant, InvalidRate, Length, Rate, Ratio, Retiming,
-  Rounded, Rounding, Snapped, Span, TickClock, TooLarge, ZeroSpeed,
+  Clip, DivisionByZero, EmptyClip, EndsBeforeStart, Inexact, Instant, InvalidRate, Length, Rate,
+  Ratio, Retiming, Rounded, Rounding, Snapped, Span, TickClock, TooLarge, ZeroSpeed,
 }
 import bytes { Bytes }
 import json { Json }
@@ -74,6 +74,8 @@ test "each failure can be caught by its name, and says what's wrong" {
     and "{e}" == "a rate needs more than zero ticks, in more than zero seconds"
   expect frames(1, 0) fails EndsBeforeStart(e) and "{e}" == "a span can't end before it starts"
   expect Retiming.at_speed(Ratio(0, 1)) fails ZeroSpeed(e) and "{e}" == "a speed can't be zero"
+  expect Clip("A", TickClock(film), frames(1, 1)) fails EmptyClip(e)
+    and "{e}" == "a clip's span can't be empty"
   expect frame(1).count(Rate(1)) fails Inexact(e) and "{e}" == "1/24 isn't a whole number of ticks"
   expect frame(Int.max_value()).count(Rate(48)) fails TooLarge(e)
     and "{e}" == "18446744073709551614 ticks is too many for an Int"

@@ -1,0 +1,53 @@
+import ./instant { Instant }
+import ./length { Length }
+import ./ratio { Ratio }
+import ./retiming { ZeroSpeed }
+import ./span { Span }
+import ./tick_clock { TickClock }
+
+// A part of a source, and how fast to play it. `source` is in the time of the source's own clock,
+// and may start or end between its ticks. A negative speed plays it backward from its end.
+pub type Clip {
+  pub readonly name: Text,
+  pub readonly clock: TickClock,
+  pub readonly source: Span,
+  pub readonly speed: Ratio,
+}
+  claim @source.start.value().below(@source.end.value()) and @speed.value().top != 0
+
+Clip is Equal
+
+pub data EmptyClip {}
+
+pub EmptyClip is Shown {
+  fn text(self) -> Text { "a clip's span can't be empty" }
+}
+
+pub fn Clip.new(
+  take name: Text,
+  take clock: TickClock,
+  take source: Span,
+  take speed: Ratio = Ratio.from_int(1),
+) -> Clip fails EmptyClip | ZeroSpeed {
+  if source.is_empty() { fail EmptyClip {} }
+  if speed.sign() == 0 { fail ZeroSpeed {} }
+  Clip { name, clock, source, speed }
+}
+
+// The source's instant that's played first.
+internal fn Clip.first_instant(self) -> Instant {
+  if @speed.sign() > 0 { @source.start } else { @source.end }
+}
+
+// The source's instant at which it stops.
+internal fn Clip.last_instant(self) -> Instant {
+  if @speed.sign() > 0 { @source.end } else { @source.start }
+}
+
+// How long it plays before it reaches one of the source's instants.
+internal fn Clip.time_until(self, instant: Instant) -> Length {
+  Length { seconds: instant.since(@first_instant()).seconds.over(@speed) }
+}
+
+// How long it takes to play.
+pub fn Clip.length(self) -> Length { @time_until(@last_instant()) }

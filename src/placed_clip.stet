@@ -1,0 +1,13 @@
+import ./clip { Clip }
+import ./instant { Instant }
+import ./span { Span }
+
+// A clip on a track, and the span of the track in which it plays.
+pub type PlacedClip { pub readonly clip: Clip, pub readonly span: Span }
+
+PlacedClip is Equal
+
+internal fn PlacedClip.new(take clip: Clip, start: Instant) -> PlacedClip {
+  span = Span.between(start, start.plus(clip.length()))
+  PlacedClip { clip, span }
+}
