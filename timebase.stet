@@ -33,6 +33,7 @@ pub type Ratio = ratio.Ratio
 pub type Clip = clip.Clip
 pub type Track = track.Track
 pub type PlacedClip = placed_clip.PlacedClip
+pub type Playing = track.Playing
 
 // How to round, and what rounding reports.
 pub type Rounding = rounding.Rounding

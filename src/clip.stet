@@ -2,8 +2,10 @@ import ./instant { Instant }
 import ./length { Length }
 import ./ratio { Ratio }
 import ./retiming { ZeroSpeed }
+import ./rounding { TooLarge, round, to_count }
 import ./span { Span }
 import ./tick_clock { TickClock }
+import ./whole { Whole }
 
 // A part of a source, and how fast to play it. `source` is in the time of the source's own clock,
 // and may start or end between its ticks. A negative speed plays it backward from its end.
@@ -51,3 +53,11 @@ internal fn Clip.time_until(self, instant: Instant) -> Length {
 
 // How long it takes to play.
 pub fn Clip.length(self) -> Length { @time_until(@last_instant()) }
+
+// The source's tick that's playing at one of its instants. A tick lasts until the next, and exactly
+// between two it's the one about to play, which in reverse is the lower.
+internal fn Clip.tick_at(self, instant: Instant) -> Int fails TooLarge {
+  position = @clock.ticks(instant)
+  if @speed.sign() > 0 { return to_count(round(position, :floor)) }
+  to_count(round(position, :ceiling).minus(Whole(1)))
+}

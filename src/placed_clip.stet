@@ -11,3 +11,8 @@ internal fn PlacedClip.new(take clip: Clip, start: Instant) -> PlacedClip {
   span = Span.between(start, start.plus(clip.length()))
   PlacedClip { clip, span }
 }
+
+// Where the source has got to at one of the track's instants.
+internal fn PlacedClip.source_instant(self, instant: Instant) -> Instant {
+  @clip.first_instant().plus(instant.since(@span.start).times(@clip.speed))
+}

@@ -1,6 +1,9 @@
+part playback
+
 import ./clip { Clip }
 import ./instant { Instant }
 import ./placed_clip { PlacedClip }
+import ./rounding { TooLarge }
 
 // Clips at exact instants, in order, and perhaps with gaps between them.
 pub type Track { pub readonly clips: List<PlacedClip> }

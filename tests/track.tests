@@ -1,6 +1,8 @@
 // Worked examples of tracks, through the public calls. A3 stands for tick 3 of source A.
 
-import timebase { Clip, Instant, PlacedClip, Rate, Ratio, Span, TickClock, Track }
+import timebase {
+  Clip, Instant, PlacedClip, Playing, Rate, Ratio, Span, TickClock, TooLarge, Track,
+}
 
 const film = TickClock(Rate(24))
 const pal = TickClock(Rate(25))
@@ -29,4 +31,43 @@ test "appended clips play one after another from zero" {
 
   first: PlacedClip = track.clips[0]
   expect first.span == Span(seconds(0), seconds(1))
+}
+
+fn playing_at(track: Track, instant: Instant) -> Text {
+  playing = track.at(instant) else return "-"
+  "{playing.placed.clip.name}{playing.source_tick}"
+}
+
+test "a clip plays from its start up to, but not including, its end" {
+  track = track_of([clip("A", film, 10, 12), clip("B", film, 0, 1)])
+  expect [-1, 0, 1, 2, 3, 4, 5, 6].map(n => playing_at(track, seconds(n, 48))).join(" ")
+    == "- A10 A10 A11 A11 B0 B0 -"
+  expect Track().at(seconds(0)) is none
+}
+
+test "a reversed clip starts at its end, with the tick below it" {
+  track = track_of([clip("A", film, 0, 4, speed: -1)])
+  expect track.at(seconds(0))
+    == Playing { placed: track.clips[0], source_instant: seconds(1, 6), source_tick: 3 }
+  expect playing_at(track, seconds(3, 24)) == "A0"
+  expect track.at(seconds(1, 6)) is none
+}
+
+// Two ticks of a source, the lower of which is `first`.
+fn far_clip(first: Ratio, speed: Int) -> Clip {
+  source = Span(film.instant_at(first), film.instant_at(first.plus(Ratio(2, 1))))
+  Clip("A", film, source, Ratio(speed, 1))
+}
+
+const highest = Ratio(Int.max_value(), 1)
+const below_lowest = Ratio(Int.min_value(), 1).minus(Ratio(1, 1))
+
+test "a lookup fails just when the source's tick doesn't fit an Int" {
+  high = track_of([far_clip(highest, -1)])
+  expect high.at(film.instant(0)) fails TooLarge(e) and "{e.count}" == "9223372036854775808"
+  expect high.at(film.instant(1))?.source_tick == Int.max_value()
+
+  low = track_of([far_clip(below_lowest, -1)])
+  expect low.at(film.instant(0))?.source_tick == Int.min_value()
+  expect low.at(film.instant(1)) fails TooLarge(e) and "{e.count}" == "-9223372036854775809"
 }
