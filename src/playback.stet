@@ -14,3 +14,24 @@ pub fn Track.at(self, instant: Instant) -> Playing? fails TooLarge {
   source_instant = placed.source_instant(instant)
   Playing { placed, source_instant, source_tick: placed.clip.tick_at(source_instant) }
 }
+
+// A clip, or a gap between two clips if `placed` is none, and the ticks that it gets.
+pub data Segment { placed: PlacedClip?, ticks: Snapped }
+
+// Each clip and each gap between clips, in order, snapped to the clock's nearest ticks. One that's
+// too short to get a tick is still listed.
+pub fn Track.play_out(self, clock: TickClock) -> List<Segment> fails TooLarge {
+  var segments = List<Segment>()
+  for i, placed in @clips {
+    if i > 0 {
+      gap = Span.between(@clips[i - 1].span.end, placed.span.start)
+      if not gap.is_empty() {
+        segments.push(Segment { placed: none, ticks: clock.snap_nearest(gap) })
+      }
+    }
+
+    segments.push(Segment { placed, ticks: clock.snap_nearest(placed.span) })
+  }
+
+  segments
+}

@@ -4,6 +4,8 @@ import ./clip { Clip }
 import ./instant { Instant }
 import ./placed_clip { PlacedClip }
 import ./rounding { TooLarge }
+import ./span { Span }
+import ./tick_clock { Snapped, TickClock }
 
 // Clips at exact instants, in order, and perhaps with gaps between them.
 pub type Track { pub readonly clips: List<PlacedClip> }

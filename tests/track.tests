@@ -1,11 +1,14 @@
 // Worked examples of tracks, through the public calls. A3 stands for tick 3 of source A.
 
 import timebase {
-  Clip, Instant, PlacedClip, Playing, Rate, Ratio, Span, TickClock, TooLarge, Track,
+  Clip, Instant, Length, PlacedClip, Playing, Rate, Ratio, Segment, Span, TickClock, TooLarge,
+  Track,
 }
 
 const film = TickClock(Rate(24))
 const pal = TickClock(Rate(25))
+const ntsc = TickClock(Rate(30_000, 1001))
+const audio = TickClock(Rate(48_000))
 
 fn seconds(top: Int, bottom: Int = 1) -> Instant { Instant(top, Rate(bottom)) }
 
@@ -70,4 +73,31 @@ test "a lookup fails just when the source's tick doesn't fit an Int" {
   low = track_of([far_clip(below_lowest, -1)])
   expect low.at(film.instant(0))?.source_tick == Int.min_value()
   expect low.at(film.instant(1)) fails TooLarge(e) and "{e.count}" == "-9223372036854775809"
+}
+
+fn described(segment: Segment) -> Text {
+  name = segment.placed?.clip.name else "gap"
+  "{name} {segment.ticks.start.count}..{segment.ticks.end.count}"
+}
+
+fn listed(track: Track, clock: TickClock) -> Text {
+  track.play_out(clock).map(segment => described(segment)).join(", ")
+}
+
+test "frames share out the samples, and each edge says how far it moved" {
+  track = track_of(["A", "B", "C"].map(name => clip(name, ntsc, 0, 1)))
+  expect listed(track, audio) == "A 0..1602, B 1602..3203, C 3203..4805"
+
+  middle = track.play_out(audio)[1]
+  expect middle.placed == track.clips[1]
+  expect middle.ticks.start.error == Length(2, Rate(240_000))
+  expect middle.ticks.end.error == Length(-1, Rate(240_000))
+  expect Track().play_out(audio).is_empty()
+}
+
+test "playing out fails with the first edge that doesn't fit an Int" {
+  track = track_of([clip("A", film, 0, Int.max_value()), clip("B", film, 0, 1)])
+  expect track.play_out(film) fails TooLarge(e) and "{e.count}" == "9223372036854775808"
+  expect track.play_out(TickClock(Rate(48))) fails TooLarge(e)
+    and "{e.count}" == "18446744073709551614"
 }
