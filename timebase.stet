@@ -34,6 +34,7 @@ pub type Clip = clip.Clip
 pub type Track = track.Track
 pub type PlacedClip = placed_clip.PlacedClip
 pub type Playing = track.Playing
+pub type Showing = track.Showing
 pub type Segment = track.Segment
 
 // How to round, and what rounding reports.

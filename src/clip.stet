@@ -54,10 +54,21 @@ internal fn Clip.time_until(self, instant: Instant) -> Length {
 // How long it takes to play.
 pub fn Clip.length(self) -> Length { @time_until(@last_instant()) }
 
-// The source's tick that's playing at one of its instants. A tick lasts until the next, and exactly
-// between two it's the one about to play, which in reverse is the lower.
-internal fn Clip.tick_at(self, instant: Instant) -> Int fails TooLarge {
+// Which side of an instant to look at. That only matters where one clip or tick gives way to the
+// next, and then the one that starts there is `just_after`.
+internal type Side = just_before | just_after
+
+// The source's tick that's playing as the clip passes one of the source's instants.
+internal fn Clip.tick_at(self, instant: Instant, side: Side) -> Int fails TooLarge {
   position = @clock.ticks(instant)
-  if @speed.sign() > 0 { return to_count(round(position, :floor)) }
-  to_count(round(position, :ceiling).minus(Whole(1)))
+  is_above = (@speed.sign() > 0) == (side == :just_after)
+  to_count(
+    if is_above { round(position, :floor) } else { round(position, :ceiling).minus(Whole(1)) }
+  )
+}
+
+// The source's instant at which one of its ticks begins to play. A tick lasts until the next, so in
+// reverse that's where it begins.
+internal fn Clip.first_instant_of(self, tick: Int) -> Instant {
+  @clock.instant_at(Ratio.from_int(tick).plus(Ratio.from_int(Int(@speed.sign() < 0))))
 }

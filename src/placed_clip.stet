@@ -16,3 +16,8 @@ internal fn PlacedClip.new(take clip: Clip, start: Instant) -> PlacedClip {
 internal fn PlacedClip.source_instant(self, instant: Instant) -> Instant {
   @clip.first_instant().plus(instant.since(@span.start).times(@clip.speed))
 }
+
+// When one of the source's ticks would begin to play, if the clip were untrimmed.
+internal fn PlacedClip.start_of(self, source_tick: Int) -> Instant {
+  @span.start.plus(@clip.time_until(@clip.first_instant_of(source_tick)))
+}

@@ -1,8 +1,8 @@
 // Worked examples of tracks, through the public calls. A3 stands for tick 3 of source A.
 
 import timebase {
-  Clip, Instant, Length, PlacedClip, Playing, Rate, Ratio, Segment, Span, TickClock, TooLarge,
-  Track,
+  Clip, Instant, Length, PlacedClip, Playing, Rate, Ratio, Segment, Showing, Span, TickClock,
+  TooLarge, Track,
 }
 
 const film = TickClock(Rate(24))
@@ -100,4 +100,58 @@ test "playing out fails with the first edge that doesn't fit an Int" {
   expect track.play_out(film) fails TooLarge(e) and "{e.count}" == "9223372036854775808"
   expect track.play_out(TickClock(Rate(48))) fails TooLarge(e)
     and "{e.count}" == "18446744073709551614"
+}
+
+// What the ticks from `first` to `last` show.
+fn shown(track: Track, clock: TickClock, first: Int, last: Int) -> Text {
+  List
+    .filled_by(last - first + 1, n => {
+      showing = track.at_tick(clock, first + n) else return "-"
+      "{showing.placed.clip.name}{showing.source_tick}"
+    })
+    .join(" ")
+}
+
+fn errors(track: Track, clock: TickClock, first: Int, last: Int) -> Text {
+  List
+    .filled_by(last - first + 1, n => {
+      showing = track.at_tick(clock, first + n) else return "-"
+      "{showing.error}"
+    })
+    .join(" ")
+}
+
+test "a reversed clip shows just its own frames" {
+  track = track_of([clip("A", film, 0, 4, speed: -1)])
+  expect shown(track, film, -1, 4) == "- A3 A2 A1 A0 -"
+  expect errors(track, film, 0, 3) == "0s 0s 0s 0s"
+  expect shown(track_of([clip("A", film, 0, 8, speed: -2)]), film, 0, 3) == "A7 A5 A3 A1"
+}
+
+test "film is pulled down to 60 ticks a second" {
+  (track, screen) = (track_of([clip("A", film, 0, 4)]), TickClock(Rate(60)))
+  expect shown(track, screen, 0, 9) == "A0 A0 A0 A1 A1 A2 A2 A2 A3 A3"
+  expect errors(track, screen, 3, 5) == "1/120s 1/40s 0s"
+}
+
+test "a clip's first tick shows it, even if the one before is playing at that tick's instant" {
+  track = track_of(["A", "B", "C"].map(name => clip(name, ntsc, 0, 1)))
+  expect track.at_tick(audio, 3203)
+    == Showing { placed: track.clips[2], source_tick: 0, error: Length(-1, Rate(240_000)) }
+  expect playing_at(track, audio.instant(3203)) == "B0"
+}
+
+test "a tick fails just when the source's tick doesn't fit an Int" {
+  high = track_of([far_clip(highest, -1)])
+  expect high.at_tick(film, 0) fails TooLarge(e) and "{e.count}" == "9223372036854775808"
+  expect shown(high, film, 1, 2) == "A9223372036854775807 -" and errors(high, film, 1, 1) == "0s"
+
+  low = track_of([far_clip(below_lowest, 1)])
+  expect low.at_tick(film, 0) fails TooLarge(e) and "{e.count}" == "-9223372036854775809"
+  expect shown(low, film, 1, 1) == "A-9223372036854775808"
+
+  // This track can't be played out, since its end doesn't fit.
+  long = track_of([clip("A", film, 0, Int.max_value()), clip("B", film, 0, 5)])
+  expect shown(long, film, Int.max_value() - 1, Int.max_value()) == "A9223372036854775806 B0"
+  expect long.at_tick(film, Int.min_value()) is none
 }
