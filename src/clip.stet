@@ -68,7 +68,12 @@ internal fn Clip.tick_at(self, instant: Instant, side: Side) -> Int fails TooLar
 }
 
 // The source's instant at which one of its ticks begins to play. A tick lasts until the next, so in
-// reverse that's where it begins.
+// reverse it begins at the next.
 internal fn Clip.first_instant_of(self, tick: Int) -> Instant {
   @clock.instant_at(Ratio.from_int(tick).plus(Ratio.from_int(Int(@speed.sign() < 0))))
+}
+
+// The same clip, using just the source between two of its instants.
+internal fn Clip.trimmed(self, take from: Instant, take to: Instant) -> Clip {
+  Clip { ..self, source: Span.between(from, to) }
 }

@@ -21,3 +21,9 @@ internal fn PlacedClip.source_instant(self, instant: Instant) -> Instant {
 internal fn PlacedClip.start_of(self, source_tick: Int) -> Instant {
   @span.start.plus(@clip.time_until(@clip.first_instant_of(source_tick)))
 }
+
+// The piece that plays between two of the track's instants.
+internal fn PlacedClip.piece(self, start: Instant, end: Instant) -> PlacedClip {
+  clip = @clip.trimmed(@source_instant(start), @source_instant(end))
+  PlacedClip { clip, span: Span.between(start, end) }
+}

@@ -1,4 +1,4 @@
-part playback
+part editing, playback
 
 import ./clip { Clip, Side }
 import ./instant { Instant }

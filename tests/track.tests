@@ -155,3 +155,26 @@ test "a tick fails just when the source's tick doesn't fit an Int" {
   expect shown(long, film, Int.max_value() - 1, Int.max_value()) == "A9223372036854775806 B0"
   expect long.at_tick(film, Int.min_value()) is none
 }
+
+test "a cut between two frames changes no frame or error" {
+  (whole, screen) = (track_of([clip("A", film, 0, 4)]), TickClock(Rate(60)))
+  var track = copy whole
+  track.cut(seconds(1, 16))
+  expect listed(track, screen) == "A 0..4, A 4..10"
+  expect shown(track, screen, 0, 9) == "A0 A0 A0 A1 A1 A2 A2 A2 A3 A3"
+  expect errors(track, screen, 0, 9) == errors(whole, screen, 0, 9)
+}
+
+test "a reversed clip's pieces keep its name, clock and speed, and the first has its end" {
+  var track = track_of([clip("A", film, 0, 8, speed: -2)])
+  track.cut(film.instant(1))
+  expect track.clips.map(placed => placed.clip)
+    == [clip("A", film, 6, 8, speed: -2), clip("A", film, 0, 6, speed: -2)]
+}
+
+test "a cut at an edge, or where nothing plays, changes nothing" {
+  whole = track_of([clip("A", film, 0, 4), clip("B", film, 0, 4)])
+  var track = copy whole
+  track.cut(film.instant(each(-1, 0, 4, 8, 9)))
+  expect track == whole
+}
