@@ -12,3 +12,25 @@ pub fn Track.cut(edit self, at: Instant) {
   @clips[index] = head
   @clips.insert(index + 1, tail)
 }
+
+// Clears a span, and moves nothing.
+pub fn Track.lift(edit self, span: Span) {
+  if span.is_empty() { return }
+
+  @cut(span.start)
+  @cut(span.end)
+  @clips.remove_range(@count_ended(span.start, :just_after), @count_ended(span.end, :just_after))
+}
+
+// Clears a span, and moves everything after it earlier by its length.
+pub fn Track.remove(edit self, span: Span) {
+  if span.is_empty() { return }
+
+  @lift(span)
+  @move_from(span.end, span.start.since(span.end))
+}
+
+// Moves each clip that starts at or after an instant.
+fn Track.move_from(edit self, from: Instant, offset: Length) {
+  for i in @count_ended(from, :just_after)..@clips.size { @clips[i].move(offset) }
+}

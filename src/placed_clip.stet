@@ -1,5 +1,6 @@
 import ./clip { Clip }
 import ./instant { Instant }
+import ./length { Length }
 import ./span { Span }
 
 // A clip on a track, and the span of the track in which it plays.
@@ -27,3 +28,6 @@ internal fn PlacedClip.piece(self, start: Instant, end: Instant) -> PlacedClip {
   clip = @clip.trimmed(@source_instant(start), @source_instant(end))
   PlacedClip { clip, span: Span.between(start, end) }
 }
+
+// Makes it play later by this much.
+internal fn PlacedClip.move(edit self, offset: Length) { @span = @span.plus(offset) }

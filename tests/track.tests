@@ -178,3 +178,51 @@ test "a cut at an edge, or where nothing plays, changes nothing" {
   track.cut(film.instant(each(-1, 0, 4, 8, 9)))
   expect track == whole
 }
+
+test "removing a span closes it up, by its exact length" {
+  var track = track_of([clip("A", pal, 0, 10)])
+  track.remove(Span(seconds(1, 10), seconds(1, 5)))
+  expect listed(track, pal) == "A 0..3, A 3..8"
+  expect shown(track, pal, 0, 8) == "A0 A1 A2 A5 A6 A7 A8 A9 -"
+  expect errors(track, pal, 0, 7) == "0s 0s 0s 1/50s 1/50s 1/50s 1/50s 1/50s"
+}
+
+test "lifting a span leaves a gap" {
+  var track = track_of([clip("A", pal, 0, 10)])
+  track.lift(Span(seconds(1, 10), seconds(1, 5)))
+  expect listed(track, pal) == "A 0..3, gap 3..5, A 5..10"
+  expect shown(track, pal, 2, 5) == "A2 - - A5"
+}
+
+test "a gap that's too short for a tick is listed, and its pieces don't rejoin once it's removed" {
+  var track = track_of([clip("A", pal, 0, 10)])
+  gap = Span(seconds(8, 100), seconds(9, 100))
+  track.lift(gap)
+  expect listed(track, pal) == "A 0..2, gap 2..2, A 2..10"
+
+  track.remove(gap)
+  expect spans(track) == ["0s..2/25s", "2/25s..39/100s"]
+}
+
+test "clearing an empty span doesn't even cut" {
+  whole = track_of([clip("A", pal, 0, 10)])
+  var track = copy whole
+  track.lift(pal.span(3, 3))
+  track.remove(pal.span(3, 3))
+  expect track == whole
+}
+
+test "appending follows what's left of the track" {
+  var track = track_of([clip("A", pal, 0, 10)])
+  track.lift(pal.span(6, 20))
+  track.append(clip("B", pal, 0, 1))
+  expect listed(track, pal) == "A 0..6, B 6..7"
+
+  track.remove(pal.span(-9, -1))
+  track.append(clip("C", pal, 0, 1))
+  expect listed(track, pal) == "A -8..-2, B -2..-1, C -1..0"
+
+  track.lift(pal.span(-8, 0))
+  track.append(clip("D", pal, 0, 1))
+  expect listed(track, pal) == "D 0..1"
+}
