@@ -30,6 +30,26 @@ pub fn Track.remove(edit self, span: Span) {
   @move_from(span.end, span.start.since(span.end))
 }
 
+// Puts a clip at an instant, in place of whatever played during it.
+pub fn Track.overwrite(edit self, take clip: Clip, at: Instant) {
+  placed = PlacedClip(clip, at)
+  @lift(placed.span)
+  @fill(placed)
+}
+
+// Puts a clip at an instant, and moves everything from then on later by the time that it takes.
+pub fn Track.insert(edit self, take clip: Clip, at: Instant) {
+  placed = PlacedClip(clip, at)
+  @cut(at)
+  @move_from(at, placed.span.length())
+  @fill(placed)
+}
+
+// Adds a clip where nothing plays.
+fn Track.fill(edit self, take placed: PlacedClip) {
+  @clips.insert(@count_ended(placed.span.start, :just_after), placed)
+}
+
 // Moves each clip that starts at or after an instant.
 fn Track.move_from(edit self, from: Instant, offset: Length) {
   for i in @count_ended(from, :just_after)..@clips.size { @clips[i].move(offset) }

@@ -226,3 +226,48 @@ test "appending follows what's left of the track" {
   track.append(clip("D", pal, 0, 1))
   expect listed(track, pal) == "D 0..1"
 }
+
+test "overwriting the middle of a reversed clip leaves its two ends" {
+  var track = track_of([clip("A", pal, 100, 110, speed: -1)])
+  track.overwrite(clip("B", pal, 0, 2), at: seconds(4, 25))
+  expect track.clips.map(placed => placed.clip) == [
+    clip("A", pal, 106, 110, speed: -1),
+    clip("B", pal, 0, 2),
+    clip("A", pal, 100, 104, speed: -1),
+  ]
+  expect shown(track, pal, 0, 9) == "A109 A108 A107 A106 B0 B1 A103 A102 A101 A100"
+}
+
+test "inserting less than a tick moves the rest by just that" {
+  var track = track_of([clip("A", pal, 0, 4)])
+  track.insert(clip("B", audio, 0, 480), at: seconds(2, 25))
+  expect track.clips[2].span.start == seconds(9, 100)
+  expect listed(track, pal) == "A 0..2, B 2..2, A 2..4"
+  expect shown(track, pal, 2, 2) == "A2" and errors(track, pal, 2, 2) == "-1/100s"
+}
+
+test "a logger puts each recording at its own time" {
+  var track = Track()
+  track.overwrite(clip("A", TickClock(Rate(10), seconds(100)), 0, 50), at: seconds(100))
+  track.overwrite(clip("B", TickClock(Rate(10), seconds(107)), 0, 30), at: seconds(107))
+  expect playing_at(track, seconds(106)) == "-" and playing_at(track, seconds(433, 4)) == "B12"
+
+  wall = TickClock(Rate(1))
+  expect listed(track, wall) == "A 100..105, gap 105..107, B 107..110"
+  expect shown(track, wall, 107, 107) == "B4" and errors(track, wall, 107, 107) == "-2/5s"
+}
+
+test "a clip can be inserted in a gap, past the end or before zero" {
+  var track = track_of([clip("A", pal, 0, 2)])
+  track.insert(clip("B", pal, 0, 2), at: pal.instant(6))
+  track.insert(clip("C", pal, 0, 1), at: pal.instant(3))
+  track.insert(clip("D", pal, 0, 1), at: pal.instant(-2))
+  expect listed(track, pal) == "D -2..-1, gap -1..1, A 1..3, gap 3..4, C 4..5, gap 5..8, B 8..10"
+}
+
+test "pieces don't rejoin, even when what was lifted is put back" {
+  var track = track_of([clip("A", pal, 0, 10)])
+  track.lift(pal.span(3, 5))
+  track.overwrite(clip("A", pal, 3, 5), at: pal.instant(3))
+  expect listed(track, pal) == "A 0..3, A 3..5, A 5..10"
+}
