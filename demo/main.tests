@@ -6,8 +6,11 @@ test "each clip's samples start where the last one's ended" {
   expect code == 0
   expect stdout.out.utf8_lossy().lines() == [
     "arrival: samples 0..81682 (rounded)",
+    "  Its first sample goes with its frame 100.",
     "slow motion: samples 81682..192192 (rounded)",
+    "  Its first sample goes with its frame 400.",
     "rewind: samples 192192..232232 (exact)",
+    "  Its first sample goes with its frame 99.",
     "The cut lasts 145 frames, or 29029/6000s.",
     "Frames and samples are both whole at 240000 ticks a second.",
     "They next line up at frame 150, sample 240240.",
