@@ -42,23 +42,10 @@ None.
 - In JSON a Ratio is a string, even if it's whole, so `"25"` is read and `25` is refused.
 - If neither edge of a snap fits an Int, `TooLarge` holds the start's count. A span between two
   ticks has no inward edges, so there `snap_inward` gives none however far out it is.
-
-### Tracks
 - A clip's span may start or end between ticks, and names may repeat. An empty span or a zero speed
-  is refused, and a clip with both is refused as empty. A negative speed plays it from its end.
-- Append puts a clip where the latest one ends, or at zero on an empty track. Overwrite and insert
-  take any instant, even one before zero, in a gap or past the end.
-- Overwrite replaces whatever played during the clip. Insert moves everything from its instant on
-  later by the time that the clip takes. Lift clears a span, and remove also moves everything after
-  it earlier by the span's whole length, whether or not anything played there.
-- A cut at an edge or in a gap changes nothing, and nor does lifting or removing an empty span.
-- A clip that's covered in part is trimmed or split, and its pieces keep its name, clock and speed.
-  Pieces never rejoin, and none is empty.
-- A source tick lasts until the next. At an instant exactly between two, it's the one about to play.
-- A track is played out as its clips and the gaps between them, each snapped to the nearest ticks,
-  even if it gets none. The time before the first clip and after the last isn't a gap.
-- A tick shows what's playing just before its middle. Its error is its instant, less the instant at
-  which that source tick would begin to play if the clip were untrimmed.
-- An edit never fails. A lookup fails with `TooLarge` only if the source tick that it would give
-  doesn't fit an Int, and playing out fails with the first edge that doesn't.
-- Appending and looking up don't go through the whole track.
+  is refused, and a clip with both is refused as empty.
+- A track's edits take any instant or span, even one before zero, in a gap or past the end. Remove
+  moves what follows by the span's whole length, whether or not anything played there.
+- The time before a track's first clip and after its last isn't a gap, even if it starts after zero.
+- A lookup on a track fails with `TooLarge` only if the source tick that it would give doesn't fit
+  an Int. Playing out fails with the first edge that doesn't.

@@ -6,7 +6,9 @@ whatever the rates were. Nothing is rounded until you ask for a count, and then 
 Add it to a Stet project with `stet add PATH/TO/THIS/FOLDER local/timebase`.
 
 ```stet
-import local/timebase { Inexact, Instant, Length, Rate, Ratio, Retiming, Span, TickClock }
+import local/timebase {
+  Clip, Inexact, Instant, Length, Rate, Ratio, Retiming, Span, TickClock, Track,
+}
 
 const video = Rate(30_000, 1001)  // 30,000 ticks in 1,001 seconds
 const audio = Rate(48_000)
@@ -44,9 +46,23 @@ test "when two clocks next tick together" {
   camera = TickClock(video, origin: Instant(100, audio))
   expect camera.next_tick_with(TickClock(audio), after: Instant(200, audio)) == Instant(8108, audio)
 }
+
+test "a track of clips" {
+  (frames, samples) = (TickClock(video), TickClock(audio))
+  var track = Track()
+  track.append(Clip("rewind", frames, frames.span(100, 110), speed: Ratio(-1, 1)))
+  track.overwrite(Clip("title", frames, frames.span(0, 2)), at: frames.instant(4))
+  expect track.clips.map(placed => placed.clip.name) == ["rewind", "title", "rewind"]
+  expect track.at(frames.instant(6))?.source_tick == 103
+
+  // The title gets these samples, and the first of them goes with its frame 0.
+  title = track.play_out(samples)[1].ticks
+  expect (title.start.count, title.end.count) == (6406, 9610)
+  expect track.at_tick(samples, 6406)?.source_tick == 0
+}
 ```
 
-demo/main.stet is a whole program, which cuts three clips together and finds the samples for each.
+demo/main.stet is a whole program, which lays three clips on a track and finds the samples for each.
 
 ## What's in it
 | Type | What it is | Main calls |
@@ -57,6 +73,8 @@ demo/main.stet is a whole program, which cuts three clips together and finds the
 | `Span` | From a start up to, but not including, an end | `Span(start, end)`, `from_counts`, `length`, `compare`, `contains`, `touches`, `overlap`, `joined`, `plus` |
 | `TickClock` | A rate, and the instant of its tick 0 | `TickClock(rate, origin)`, `instant`, `span`, `count`, `round`, `snap_nearest`, `snap_inward`, `snap_outward`, `next_tick`, `next_tick_with`, `shared_with` |
 | `Retiming` | Any chain of offsets and speed changes, including reverse | `shift`, `at_speed`, `place`, `then`, `inverse`, `instant`, `length`, `span`, `clock` |
+| `Clip` | A span of a named source, at a speed | `Clip(name, clock, source, speed)`, `length` |
+| `Track` | Clips at exact instants, perhaps with gaps | `Track()`, `clips`, `append`, `overwrite`, `insert`, `cut`, `lift`, `remove`, `at`, `play_out`, `at_tick` |
 | `Ratio` | A fraction of any size | `Ratio(numerator, denominator)`, `parse`, `compare`, `plus`, `minus`, `times`, `divided_by` |
 
 - **A time doesn't remember its rate.** Equal times are `==`, and are the same key in a Map.
@@ -66,6 +84,7 @@ demo/main.stet is a whole program, which cuts three clips together and finds the
   clips, snap their spans.
 - **In reverse, retime a frame's span and not its instant.** A frame's start becomes its end, so
   going by instants plays frames 4, 3, 2, 1 of the clip `0..4`, and going by spans plays 3, 2, 1, 0.
+  A track does that for you.
 - **Times never overflow,** since they grow as they need to. A count that doesn't fit an Int fails
   with `TooLarge`, which holds it as a `big.Integer`.
 - **To save a time exactly,** save its Ratio, such as `length.seconds`, which prints and reads back
@@ -78,6 +97,38 @@ demo/main.stet is a whole program, which cuts three clips together and finds the
 
 The calls in bench/main.stet take 0.5 to 2 µs each on one server core. They get slower as a time's
 denominator grows, and a sum over 3,000 unrelated rates takes 13 ms in all.
+
+## Tracks
+`track.clips` lists each `PlacedClip` in order, as its `clip` and the `span` in which it plays. A clip
+with a negative speed plays backward from its end. Edits round nothing and can't fail.
+
+| Edit | What it does |
+|-|-|
+| `append(clip)` | Puts a clip where the last one ends, or at zero on an empty track |
+| `overwrite(clip, at)` | Puts a clip at any instant, in place of whatever played during it |
+| `insert(clip, at)` | Puts a clip at any instant, and moves everything from then on later by its length |
+| `cut(at)` | Splits a clip in two. At an edge, or where nothing plays, it changes nothing |
+| `lift(span)` | Clears a span, and moves nothing. An empty span changes nothing |
+| `remove(span)` | Lifts a span, and moves everything after it earlier by its length |
+
+A clip that an edit covers in part is trimmed or split, and its pieces keep its name, clock and
+speed. Pieces never rejoin, and none is empty.
+
+- **`at(instant)`** gives the clip that's `Playing`, with the exact source instant and the source
+  tick, or none. A source tick lasts until the next. Exactly between two, it's the one about to
+  play, so in reverse the lower.
+- **`play_out(clock)`** gives a `Segment` for each clip and each gap between clips, snapped to the
+  nearest ticks. A gap's `placed` is none. One that's too short to get a tick is still listed.
+- **`at_tick(clock, tick)`** gives the clip and source tick that are `Showing` just before the tick's
+  middle, or none. Its `error` is the tick's instant, less the instant at which that source tick
+  would begin to play if the clip were untrimmed, so it may be negative.
+- **To fill a clock's ticks, use `at_tick` and not `at`.** A clip's first tick may be just before it
+  starts, where `at` finds the clip before.
+
+Appending doesn't search, and a lookup is a binary search. On a track of 100,000 clips, each takes 1
+to 2 µs. Other edits take longer the more clips come after them: at the start of that track, a cut
+or an overwrite takes 1 to 4 ms, and an insert or a remove 25 ms. Clips at unrelated rates make the
+times after them longer, so appending 3,000 with a measured rate each takes 0.7 s.
 
 ## What's proved
 These hold for all counts and rates, of any size. The claims are written in the school arithmetic of
