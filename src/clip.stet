@@ -1,8 +1,11 @@
+import ../proofs/algebra
+import ../proofs/fraction { Fraction, integer }
 import ./instant { Instant }
 import ./length { Length }
 import ./ratio { Ratio }
 import ./retiming { ZeroSpeed }
 import ./rounding { TooLarge, round, to_count }
+import ./side { Side }
 import ./span { Span }
 import ./tick_clock { TickClock }
 import ./whole { Whole }
@@ -25,12 +28,32 @@ pub EmptyClip is Shown {
   fn text(self) -> Text { "a clip's span can't be empty" }
 }
 
+pub spec fn Clip.is_reversed(self) -> Bool { @speed.value().top < 0 }
+
+// The source's times at which it starts and stops playing.
+pub spec fn Clip.first(self) -> Fraction {
+  if @is_reversed() { @source.end.value() } else { @source.start.value() }
+}
+
+pub spec fn Clip.last(self) -> Fraction {
+  if @is_reversed() { @source.start.value() } else { @source.end.value() }
+}
+
 pub fn Clip.new(
   take name: Text,
   take clock: TickClock,
   take source: Span,
   take speed: Ratio = Ratio.from_int(1),
 ) -> Clip fails EmptyClip | ZeroSpeed {
+  claim (fails EmptyClip) == source.is_empty()
+  claim fails == (source.is_empty() or speed.value().top == 0)
+  claim if succeeds {
+    result.name == name
+      and identical(result.clock, clock)
+      and identical(result.source, source)
+      and identical(result.speed, speed)
+  }
+
   if source.is_empty() { fail EmptyClip {} }
   if speed.sign() == 0 { fail ZeroSpeed {} }
   Clip { name, clock, source, speed }
@@ -38,25 +61,31 @@ pub fn Clip.new(
 
 // The source's instant that's played first.
 internal fn Clip.first_instant(self) -> Instant {
+  claim result.value() == @first()
+
   if @speed.sign() > 0 { @source.start } else { @source.end }
 }
 
 // The source's instant at which it stops.
 internal fn Clip.last_instant(self) -> Instant {
+  claim result.value() == @last()
+
   if @speed.sign() > 0 { @source.end } else { @source.start }
 }
 
 // How long it plays before it reaches one of the source's instants.
 internal fn Clip.time_until(self, instant: Instant) -> Length {
+  claim result.value() == instant.value().minus(@first()).over(@speed.value())
+
   Length { seconds: instant.since(@first_instant()).seconds.over(@speed) }
 }
 
 // How long it takes to play.
-pub fn Clip.length(self) -> Length { @time_until(@last_instant()) }
+pub fn Clip.length(self) -> Length {
+  claim result.value() == @last().minus(@first()).over(@speed.value())
 
-// Which side of an instant to look at. That only matters where one clip or tick gives way to the
-// next, and then the one that starts there is `just_after`.
-internal type Side = just_before | just_after
+  @time_until(@last_instant())
+}
 
 // The source's tick that's playing as the clip passes one of the source's instants.
 internal fn Clip.tick_at(self, instant: Instant, side: Side) -> Int fails TooLarge {
@@ -75,5 +104,9 @@ internal fn Clip.first_instant_of(self, tick: Int) -> Instant {
 
 // The same clip, using just the source between two of its instants.
 internal fn Clip.trimmed(self, take from: Instant, take to: Instant) -> Clip {
+  proved require from.value().order(to.value()) == if @is_reversed() { 1 } else { -1 }
+  claim result.first() == from.value() and result.last() == to.value()
+  claim result.name == @name and identical(result.clock, @clock) and identical(result.speed, @speed)
+
   Clip { ..self, source: Span.between(from, to) }
 }

@@ -4,22 +4,38 @@ part of track
 
 // Splits the clip at this instant in two. At an edge, or where nothing plays, it changes nothing.
 pub fn Track.cut(edit self, at: Instant) {
+  claim is_clear(@clips, at.value(), at.value())
+  claim every time: Fraction {
+    if is_clear(old @clips, time, time) { is_clear(@clips, time, time) }
+  }
+
   index = @count_ended(at, :just_after)
   placed = @clips.get(index) else return
   if not placed.span.start.is_before(at) { return }
 
   (head, tail) = (placed.piece(placed.span.start, at), placed.piece(at, placed.span.end))
+  spec before = @clips
   @clips[index] = head
   @clips.insert(index + 1, tail)
+  proof splitting_keeps_order(before, @clips, index, at.value())
 }
 
 // Clears a span, and moves nothing.
 pub fn Track.lift(edit self, span: Span) {
+  claim span.is_empty() or is_clear(@clips, span.start.value(), span.end.value())
+
   if span.is_empty() { return }
 
   @cut(span.start)
   @cut(span.end)
-  @clips.remove_range(@count_ended(span.start, :just_after), @count_ended(span.end, :just_after))
+  (first, end) = (@count_ended(span.start, :just_after), @count_ended(span.end, :just_after))
+  prove first <= end by {
+    if first > 0 {
+      algebra.order_is_transitive(@clips[first - 1].end(), span.start.value())
+    }
+  }
+
+  @clips.remove_range(first, end)
 }
 
 // Clears a span, and moves everything after it earlier by its length.
@@ -27,7 +43,7 @@ pub fn Track.remove(edit self, span: Span) {
   if span.is_empty() { return }
 
   @lift(span)
-  @move_from(span.end, span.start.since(span.end))
+  @move(from: span.end, to: span.start)
 }
 
 // Puts a clip at an instant, in place of whatever played during it.
@@ -41,16 +57,41 @@ pub fn Track.overwrite(edit self, take clip: Clip, at: Instant) {
 pub fn Track.insert(edit self, take clip: Clip, at: Instant) {
   placed = PlacedClip(clip, at)
   @cut(at)
-  @move_from(at, placed.span.length())
+  @move(from: at, to: placed.span.end)
   @fill(placed)
 }
 
 // Adds a clip where nothing plays.
 fn Track.fill(edit self, take placed: PlacedClip) {
-  @clips.insert(@count_ended(placed.span.start, :just_after), placed)
+  proved require is_clear(@clips, placed.start(), placed.end())
+
+  index = @count_ended(placed.span.start, :just_after)
+  spec before = @clips
+  @clips.insert(index, placed)
+  proof filling_keeps_order(before, @clips, index)
 }
 
-// Moves each clip that starts at or after an instant.
-fn Track.move_from(edit self, from: Instant, offset: Length) {
-  for i in @count_ended(from, :just_after)..@clips.size { @clips[i].move(offset) }
+// Moves everything from one instant on, so that it's from another.
+fn Track.move(edit self, from: Instant, to: Instant) {
+  proved require is_clear(@clips, from.value(), from.value())
+    and is_clear(@clips, to.value(), from.value())
+  claim is_clear(@clips, from.value(), to.value())
+
+  offset = to.since(from)
+  first = @count_ended(from, :just_after)
+  spec before = @clips
+  for i in first..@clips.size {
+    invariant @clips.size == before.size
+    invariant every j, placed in @clips {
+      if first <= j < i {
+        placed.is_moved(before[j], offset.value())
+      } else {
+        identical(placed, before[j])
+      }
+    }
+
+    @clips[i].move(offset)
+  }
+
+  proof moving_keeps_order(before, @clips, first, from.value(), to.value())
 }

@@ -1,3 +1,7 @@
+import ../proofs/algebra
+import ../proofs/fraction { Fraction, integer }
+import ../proofs/line { along }
+import ../proofs/unreduced { agree, raw }
 import ./clip { Clip }
 import ./instant { Instant }
 import ./length { Length }
@@ -5,16 +9,59 @@ import ./span { Span }
 
 // A clip on a track, and the span of the track in which it plays.
 pub type PlacedClip { pub readonly clip: Clip, pub readonly span: Span }
+  // It isn't empty, and it lasts just long enough to play the part of the source that it uses.
+  claim @start().below(@end()) and @source_at(@end()) == @clip.last()
 
 PlacedClip is Equal
 
+pub spec fn PlacedClip.start(self) -> Fraction { @span.start.value() }
+pub spec fn PlacedClip.end(self) -> Fraction { @span.end.value() }
+
+// The source's time at any of the track's, as if the clip were untrimmed.
+pub spec fn PlacedClip.source_at(self, time: Fraction) -> Fraction {
+  along(@start(), @clip.first(), @clip.speed.value(), time)
+}
+
+pub spec fn PlacedClip.is_moved(self, before: PlacedClip, offset: Fraction) -> Bool {
+  identical(@clip, before.clip)
+    and @start() == before.start().plus(offset)
+    and @end() == before.end().plus(offset)
+}
+
+pub spec fn PlacedClip.is_piece(self, whole: PlacedClip, start: Fraction, end: Fraction) -> Bool {
+  @start() == start
+    and @end() == end
+    and @clip.first() == whole.source_at(start)
+    and @clip.name == whole.clip.name
+    and identical(@clip.clock, whole.clip.clock)
+    and identical(@clip.speed, whole.clip.speed)
+}
+
 internal fn PlacedClip.new(take clip: Clip, start: Instant) -> PlacedClip {
+  claim identical(result.clip, clip) and result.start() == start.value()
+  claim result.end() == start.value().plus(clip.length().value())
+
+  proof {
+    (from, first, speed) = (start.value(), clip.first(), clip.speed.value())
+    line.reaches(from, first, speed, clip.last())
+    line.starts_at_first(from, first, speed)
+    line.keeps_or_reverses_order(
+      from,
+      first,
+      speed,
+      from,
+      from.plus(clip.last().minus(first).over(speed)),
+    )
+  }
+
   span = Span.between(start, start.plus(clip.length()))
   PlacedClip { clip, span }
 }
 
 // Where the source has got to at one of the track's instants.
 internal fn PlacedClip.source_instant(self, instant: Instant) -> Instant {
+  claim result.value() == @source_at(instant.value())
+
   @clip.first_instant().plus(instant.since(@span.start).times(@clip.speed))
 }
 
@@ -25,9 +72,33 @@ internal fn PlacedClip.start_of(self, source_tick: Int) -> Instant {
 
 // The piece that plays between two of the track's instants.
 internal fn PlacedClip.piece(self, start: Instant, end: Instant) -> PlacedClip {
+  proved require start.value().below(end.value())
+  claim result.is_piece(self, start.value(), end.value())
+
+  proof line.keeps_or_reverses_order(
+    @start(),
+    @clip.first(),
+    @clip.speed.value(),
+    start.value(),
+    end.value(),
+  )
+  proof line.restarts(@start(), @clip.first(), @clip.speed.value(), start.value(), end.value())
   clip = @clip.trimmed(@source_instant(start), @source_instant(end))
   PlacedClip { clip, span: Span.between(start, end) }
 }
 
 // Makes it play later by this much.
-internal fn PlacedClip.move(edit self, offset: Length) { @span = @span.plus(offset) }
+internal fn PlacedClip.move(edit self, offset: Length) {
+  claim @is_moved(old self, offset.value())
+
+  proof algebra.adding_keeps_order(@start(), @end(), offset.value())
+  proof algebra.adding_is_undone(@end(), offset.value())
+  proof line.moves(
+    @start(),
+    @clip.first(),
+    @clip.speed.value(),
+    offset.value(),
+    @end().plus(offset.value()),
+  )
+  @span = @span.plus(offset)
+}

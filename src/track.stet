@@ -1,35 +1,71 @@
-part editing, playback
+part editing, playback, track_lemmas
 
-import ./clip { Clip, Side }
+import ../proofs/algebra
+import ../proofs/fraction { Fraction, integer, quotient }
+import ../proofs/unreduced { agree, raw }
+import ./clip { Clip }
 import ./instant { Instant }
 import ./length { Length }
 import ./placed_clip { PlacedClip }
 import ./ratio { Ratio }
 import ./rounding { TooLarge }
+import ./side { Side, has_passed, is_past }
 import ./span { Span }
 import ./tick_clock { Snapped, TickClock }
 
 // Clips at exact instants, in order, and perhaps with gaps between them.
 pub type Track { pub readonly clips: List<PlacedClip> }
+  claim is_in_order(@clips)
 
 Track is Equal
 
-pub fn Track.new() -> Track { Track { clips: [] } }
+// Each clip ends before any later one starts, so none overlap.
+pub spec fn is_in_order(clips: [PlacedClip]) -> Bool {
+  every j in 0..clips.size {
+    every i in 0..j { clips[i].end().at_most(clips[j].start()) }
+  }
+}
+
+// Whether no clip plays between two times. If they're the same, no clip plays across it.
+pub spec fn is_clear(clips: [PlacedClip], start: Fraction, end: Fraction) -> Bool {
+  every placed in clips { placed.end().at_most(start) or end.at_most(placed.start()) }
+}
+
+pub fn Track.new() -> Track {
+  claim result.clips.is_empty()
+
+  Track { clips: [] }
+}
 
 // Puts a clip where the last one ends, or at zero if there isn't one.
 pub fn Track.append(edit self, take clip: Clip) {
   start = if @clips.last() is some(last) { last.span.end } else { Instant.zero() }
+  proof earlier_clips_are_over(@clips, start.value(), :just_after)
+  prove every placed in @clips { is_past(placed.end(), start.value(), :just_after) }
   @clips.push(PlacedClip(clip, start))
 }
 
 // How many clips are over by this side of an instant.
 fn Track.count_ended(self, instant: Instant, side: Side) -> Int {
-  @clips.partition_point(placed => has_passed(placed.span.end, instant, side))
-}
+  claim 0 <= result <= @clips.size
+  claim every i, placed in @clips { (i < result) == is_past(placed.end(), instant.value(), side) }
 
-fn has_passed(edge: Instant, now: Instant, side: Side) -> Bool {
-  match side {
-    :just_before => edge.is_before(now)
-    :just_after => not now.is_before(edge)
+  // `partition_point` would do, but its claims need a comparison that can't run out of memory.
+  var low = 0, high = @clips.size
+  while low < high {
+    invariant 0 <= low <= high <= @clips.size
+    invariant low == 0 or is_past(@clips[low - 1].end(), instant.value(), side)
+    invariant high == @clips.size or not is_past(@clips[high].end(), instant.value(), side)
+    decreases high - low
+
+    middle = (low + high) / 2
+    if has_passed(@clips[middle].span.end, instant, side) {
+      low = middle + 1
+    } else {
+      high = middle
+    }
   }
+
+  proof earlier_clips_are_over(@clips, instant.value(), side)
+  low
 }
