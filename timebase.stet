@@ -17,6 +17,7 @@ import ./src/rate
 import ./src/ratio
 import ./src/retiming
 import ./src/rounding
+import ./src/side
 import ./src/span
 import ./src/tick_clock
 import ./src/track
@@ -53,5 +54,7 @@ pub type ZeroSpeed = retiming.ZeroSpeed
 pub type EmptyClip = clip.EmptyClip
 pub type DivisionByZero = ratio.DivisionByZero
 
-// The numbers that the claims are written in, for your own proofs.
+// The terms that the claims are written in, for your own proofs.
 pub type Fraction = fraction.Fraction
+pub type Playback = clip.Playback
+pub type Side = side.Side

@@ -1,5 +1,6 @@
 import ../proofs/algebra
 import ../proofs/fraction { Fraction, integer }
+import ../proofs/line { along }
 import ./instant { Instant }
 import ./length { Length }
 import ./ratio { Ratio }
@@ -37,6 +38,17 @@ pub spec fn Clip.first(self) -> Fraction {
 
 pub spec fn Clip.last(self) -> Fraction {
   if @is_reversed() { @source.start.value() } else { @source.end.value() }
+}
+
+pub spec fn Clip.duration(self) -> Fraction { @last().minus(@first()).over(@speed.value()) }
+
+// All that there is to know about what plays at one time. Trimming a clip doesn't change it.
+pub spec data Playback { name: Text, clock: TickClock, speed: Fraction, source_time: Fraction }
+
+// What it plays if it starts at `start`, and goes on forever both ways.
+pub spec fn Clip.playback(self, start: Fraction, time: Fraction) -> Playback {
+  source_time = along(start, @first(), @speed.value(), time)
+  Playback { name: @name, clock: @clock, speed: @speed.value(), source_time }
 }
 
 pub fn Clip.new(
@@ -82,7 +94,7 @@ internal fn Clip.time_until(self, instant: Instant) -> Length {
 
 // How long it takes to play.
 pub fn Clip.length(self) -> Length {
-  claim result.value() == @last().minus(@first()).over(@speed.value())
+  claim result.value() == @duration()
 
   @time_until(@last_instant())
 }

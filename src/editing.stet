@@ -4,6 +4,14 @@ part of track
 
 // Splits the clip at this instant in two. At an edge, or where nothing plays, it changes nothing.
 pub fn Track.cut(edit self, at: Instant) {
+  claim every time: Fraction, side: Side { @plays(time, side) == (old self).plays(time, side) }
+
+  claim if is_clear(old @clips, at.value(), at.value()) {
+    identical(@clips, old @clips)
+  } else {
+    @clips.size == (old @clips).size + 1
+  }
+
   claim is_clear(@clips, at.value(), at.value())
   claim every time: Fraction {
     if is_clear(old @clips, time, time) { is_clear(@clips, time, time) }
@@ -18,28 +26,55 @@ pub fn Track.cut(edit self, at: Instant) {
   @clips[index] = head
   @clips.insert(index + 1, tail)
   proof splitting_keeps_order(before, @clips, index, at.value())
+  proof splitting_changes_nothing(before, @clips, index, at.value())
 }
 
 // Clears a span, and moves nothing.
 pub fn Track.lift(edit self, span: Span) {
-  claim span.is_empty() or is_clear(@clips, span.start.value(), span.end.value())
+  spec start = span.start.value()
+  spec end = span.end.value()
+
+  claim every time: Fraction, side: Side {
+    @plays(time, side)
+      == if is_within(start, end, time, side) { none } else { (old self).plays(time, side) }
+  }
+
+  claim if start.below(end) { is_clear(@clips, start, end) } else { identical(@clips, old @clips) }
 
   if span.is_empty() { return }
 
   @cut(span.start)
   @cut(span.end)
-  (first, end) = (@count_ended(span.start, :just_after), @count_ended(span.end, :just_after))
-  prove first <= end by {
+  (first, kept) = (@count_ended(span.start, :just_after), @count_ended(span.end, :just_after))
+  prove first <= kept by {
     if first > 0 {
       algebra.order_is_transitive(@clips[first - 1].end(), span.start.value())
     }
   }
 
-  @clips.remove_range(first, end)
+  spec before = @clips
+  @clips.remove_range(first, kept)
+  proof dropping_clears_a_span(before, @clips, first, kept, start, end)
 }
 
 // Clears a span, and moves everything after it earlier by its length.
 pub fn Track.remove(edit self, span: Span) {
+  spec start = span.start.value()
+  spec end = span.end.value()
+
+  claim every time: Fraction, side: Side {
+    @plays(time, side)
+      == if is_past(start, time, side) {
+        (old self).plays(time.plus(end.minus(start)), side)
+      } else {
+        (old self).plays(time, side)
+      }
+  } by {
+    removing_regroups(start, end, time, side)
+  }
+
+  claim start.below(end) or identical(@clips, old @clips)
+
   if span.is_empty() { return }
 
   @lift(span)
@@ -48,6 +83,18 @@ pub fn Track.remove(edit self, span: Span) {
 
 // Puts a clip at an instant, in place of whatever played during it.
 pub fn Track.overwrite(edit self, take clip: Clip, at: Instant) {
+  spec start = at.value()
+  spec end = start.plus((old clip).duration())
+
+  claim every time: Fraction, side: Side {
+    @plays(time, side)
+      == if is_within(start, end, time, side) {
+        some(clip.playback(start, time))
+      } else {
+        (old self).plays(time, side)
+      }
+  }
+
   placed = PlacedClip(clip, at)
   @lift(placed.span)
   @fill(placed)
@@ -55,6 +102,21 @@ pub fn Track.overwrite(edit self, take clip: Clip, at: Instant) {
 
 // Puts a clip at an instant, and moves everything from then on later by the time that it takes.
 pub fn Track.insert(edit self, take clip: Clip, at: Instant) {
+  spec start = at.value()
+  spec length = (old clip).duration()
+
+  claim every time: Fraction, side: Side {
+    @plays(time, side)
+      == if is_past(start.plus(length), time, side) {
+        (old self).plays(time.minus(length), side)
+      } else if is_past(start, time, side) {
+        some(clip.playback(start, time))
+      } else {
+        (old self).plays(time, side)
+      }
+  }
+
+  proof agree(raw(start).plus(raw(length)).minus(raw(start)), raw(length))
   placed = PlacedClip(clip, at)
   @cut(at)
   @move(from: at, to: placed.span.end)
@@ -64,11 +126,20 @@ pub fn Track.insert(edit self, take clip: Clip, at: Instant) {
 // Adds a clip where nothing plays.
 fn Track.fill(edit self, take placed: PlacedClip) {
   proved require is_clear(@clips, placed.start(), placed.end())
+  claim every time: Fraction, side: Side {
+    @plays(time, side)
+      == if placed.covers(time, side) {
+        some(placed.playback(time))
+      } else {
+        (old self).plays(time, side)
+      }
+  }
 
   index = @count_ended(placed.span.start, :just_after)
   spec before = @clips
   @clips.insert(index, placed)
   proof filling_keeps_order(before, @clips, index)
+  proof filling_changes_nothing_else(before, @clips, index)
 }
 
 // Moves everything from one instant on, so that it's from another.
@@ -76,6 +147,7 @@ fn Track.move(edit self, from: Instant, to: Instant) {
   proved require is_clear(@clips, from.value(), from.value())
     and is_clear(@clips, to.value(), from.value())
   claim is_clear(@clips, from.value(), to.value())
+  claim is_shifted(old @clips, @clips, from.value(), to.value())
 
   offset = to.since(from)
   first = @count_ended(from, :just_after)
@@ -94,4 +166,5 @@ fn Track.move(edit self, from: Instant, to: Instant) {
   }
 
   proof moving_keeps_order(before, @clips, first, from.value(), to.value())
+  proof moving_shifts_what_plays(before, @clips, first, from.value(), to.value())
 }

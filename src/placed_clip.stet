@@ -2,9 +2,10 @@ import ../proofs/algebra
 import ../proofs/fraction { Fraction, integer }
 import ../proofs/line { along }
 import ../proofs/unreduced { agree, raw }
-import ./clip { Clip }
+import ./clip { Clip, Playback }
 import ./instant { Instant }
 import ./length { Length }
+import ./side { Side, is_within }
 import ./span { Span }
 
 // A clip on a track, and the span of the track in which it plays.
@@ -21,6 +22,12 @@ pub spec fn PlacedClip.end(self) -> Fraction { @span.end.value() }
 pub spec fn PlacedClip.source_at(self, time: Fraction) -> Fraction {
   along(@start(), @clip.first(), @clip.speed.value(), time)
 }
+
+pub spec fn PlacedClip.covers(self, time: Fraction, side: Side) -> Bool {
+  is_within(@start(), @end(), time, side)
+}
+
+pub spec fn PlacedClip.playback(self, time: Fraction) -> Playback { @clip.playback(@start(), time) }
 
 pub spec fn PlacedClip.is_moved(self, before: PlacedClip, offset: Fraction) -> Bool {
   identical(@clip, before.clip)
@@ -39,19 +46,13 @@ pub spec fn PlacedClip.is_piece(self, whole: PlacedClip, start: Fraction, end: F
 
 internal fn PlacedClip.new(take clip: Clip, start: Instant) -> PlacedClip {
   claim identical(result.clip, clip) and result.start() == start.value()
-  claim result.end() == start.value().plus(clip.length().value())
+  claim result.end() == start.value().plus(clip.duration())
 
   proof {
     (from, first, speed) = (start.value(), clip.first(), clip.speed.value())
     line.reaches(from, first, speed, clip.last())
     line.starts_at_first(from, first, speed)
-    line.keeps_or_reverses_order(
-      from,
-      first,
-      speed,
-      from,
-      from.plus(clip.last().minus(first).over(speed)),
-    )
+    line.keeps_or_reverses_order(from, first, speed, from, from.plus(clip.duration()))
   }
 
   span = Span.between(start, start.plus(clip.length()))

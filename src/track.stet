@@ -2,14 +2,15 @@ part editing, playback, track_lemmas
 
 import ../proofs/algebra
 import ../proofs/fraction { Fraction, integer, quotient }
+import ../proofs/line
 import ../proofs/unreduced { agree, raw }
-import ./clip { Clip }
+import ./clip { Clip, Playback }
 import ./instant { Instant }
 import ./length { Length }
 import ./placed_clip { PlacedClip }
 import ./ratio { Ratio }
 import ./rounding { TooLarge }
-import ./side { Side, has_passed, is_past }
+import ./side { Side, has_passed, is_past, is_within, moving_keeps_sides }
 import ./span { Span }
 import ./tick_clock { Snapped, TickClock }
 
@@ -31,6 +32,31 @@ pub spec fn is_clear(clips: [PlacedClip], start: Fraction, end: Fraction) -> Boo
   every placed in clips { placed.end().at_most(start) or end.at_most(placed.start()) }
 }
 
+// What plays on one side of a time. The edits' claims say how each of them changes this.
+pub spec fn Track.plays(self, time: Fraction, side: Side) -> Playback? {
+  played_by(@clips, time, side)
+}
+
+pub spec fn played_by(clips: [PlacedClip], time: Fraction, side: Side) -> Playback? {
+  opaque
+
+  index = try covering(clips, time, side)
+  clips[index].playback(time)
+}
+
+// Which clip plays on one side of a time.
+pub spec fn covering(clips: [PlacedClip], time: Fraction, side: Side) -> Int? {
+  opaque
+
+  claim if result is some(i) {
+    0 <= i < clips.size and clips[i].covers(time, side)
+  } else {
+    every placed in clips { not placed.covers(time, side) }
+  }
+
+  clips.find_where(placed => placed.covers(time, side))
+}
+
 pub fn Track.new() -> Track {
   claim result.clips.is_empty()
 
@@ -39,6 +65,13 @@ pub fn Track.new() -> Track {
 
 // Puts a clip where the last one ends, or at zero if there isn't one.
 pub fn Track.append(edit self, take clip: Clip) {
+  spec before = old @clips
+
+  claim @clips.size == before.size + 1 and identical(@clips[..before.size], before)
+  claim identical(@clips[before.size].clip, clip)
+  claim @clips[before.size].start()
+    == if before.last() is some(last) { last.end() } else { integer(0) }
+
   start = if @clips.last() is some(last) { last.span.end } else { Instant.zero() }
   proof earlier_clips_are_over(@clips, start.value(), :just_after)
   prove every placed in @clips { is_past(placed.end(), start.value(), :just_after) }

@@ -103,3 +103,175 @@ proof fn filling_keeps_order(before: [PlacedClip], after: [PlacedClip], index: I
   require every i in index..before.size { after[index].end().at_most(before[i].start()) }
   claim is_in_order(after)
 }
+
+// Since clips don't overlap, any that covers a time is the one that plays.
+proof fn just_one_plays(clips: [PlacedClip], time: Fraction, side: Side) {
+  require is_in_order(clips)
+  claim every i, placed in clips {
+    if placed.covers(time, side) { covering(clips, time, side) == some(i) }
+  }
+
+  claim played_by(clips, time, side)
+    == if covering(clips, time, side) is some(i) { some(clips[i].playback(time)) } else { none }
+
+  earlier_clips_are_over(clips, time, side)
+}
+
+proof fn splitting_changes_nothing(
+  before: [PlacedClip],
+  after: [PlacedClip],
+  index: Int,
+  at: Fraction,
+) {
+  require is_in_order(before), is_in_order(after), is_split(before, after, index, at)
+  claim every time: Fraction, side: Side {
+    played_by(after, time, side) == played_by(before, time, side)
+  } by {
+    just_one_plays(before, time, side)
+    just_one_plays(after, time, side)
+    whole = before[index]
+    line.starts_at_first(whole.start(), whole.clip.first(), whole.clip.speed.value())
+    line.restarts(whole.start(), whole.clip.first(), whole.clip.speed.value(), at, time)
+    if covering(before, time, side) is some(i) {
+      j = if i < index or (i == index and not is_past(at, time, side)) { i } else { i + 1 }
+      prove after[j].covers(time, side) and after[j].playback(time) == before[i].playback(time)
+    } else if covering(after, time, side) is some(j) {
+      prove before[if j <= index { j } else { j - 1 }].covers(time, side)
+    }
+  }
+}
+
+proof fn dropping_clears_a_span(
+  before: [PlacedClip],
+  after: [PlacedClip],
+  first: Int,
+  kept: Int,
+  start: Fraction,
+  end: Fraction,
+) {
+  require is_in_order(before), 0 <= first <= kept <= before.size, start.below(end)
+  require identical(after, before[..first] + before[kept..])
+  require every i in 0..first { before[i].end().at_most(start) }
+  require every i in first..kept {
+    start.at_most(before[i].start()) and before[i].end().at_most(end)
+  }
+
+  require every i in kept..before.size { end.at_most(before[i].start()) }
+  claim is_in_order(after) and is_clear(after, start, end)
+  claim every time: Fraction, side: Side {
+    played_by(after, time, side)
+      == if is_within(start, end, time, side) { none } else { played_by(before, time, side) }
+  } by {
+    just_one_plays(before, time, side)
+    just_one_plays(after, time, side)
+    if covering(after, time, side) is some(j) {
+      prove before[if j < first { j } else { j + kept - first }].covers(time, side)
+      prove not is_within(start, end, time, side)
+    } else if covering(before, time, side) is some(i) {
+      if i < first { prove after[i].covers(time, side) }
+      if i >= kept { prove after[i - (kept - first)].covers(time, side) }
+      prove is_within(start, end, time, side)
+    }
+  }
+}
+
+proof fn filling_changes_nothing_else(before: [PlacedClip], after: [PlacedClip], index: Int) {
+  require is_in_order(before), is_in_order(after), is_added(before, after, index)
+  claim every time: Fraction, side: Side {
+    played_by(after, time, side)
+      == if after[index].covers(time, side) {
+        some(after[index].playback(time))
+      } else {
+        played_by(before, time, side)
+      }
+  } by {
+    just_one_plays(before, time, side)
+    just_one_plays(after, time, side)
+    if covering(before, time, side) is some(i) {
+      prove after[if i < index { i } else { i + 1 }].covers(time, side)
+    } else if covering(after, time, side) is some(j) and j != index {
+      prove before[if j < index { j } else { j - 1 }].covers(time, side)
+    }
+  }
+}
+
+// Whether what played from one time on now plays from another, and what's before both is as it was.
+spec fn is_shifted(
+  before: [PlacedClip],
+  after: [PlacedClip],
+  from: Fraction,
+  to: Fraction,
+) -> Bool {
+  every time: Fraction, side: Side {
+    played_by(after, time, side)
+      == if is_past(to, time, side) {
+        played_by(before, time.minus(to.minus(from)), side)
+      } else if is_past(from, time, side) {
+        none
+      } else {
+        played_by(before, time, side)
+      }
+  }
+}
+
+proof fn moving_shifts_what_plays(
+  before: [PlacedClip],
+  after: [PlacedClip],
+  first: Int,
+  from: Fraction,
+  to: Fraction,
+) {
+  require is_in_order(before),
+    is_in_order(after),
+    after.size == before.size,
+    0 <= first <= before.size
+  require every i in 0..first {
+    identical(after[i], before[i]) and before[i].end().at_most(to) and before[i].end().at_most(from)
+  }
+
+  require every i in first..before.size {
+    from.at_most(before[i].start())
+      and to.at_most(after[i].start())
+      and after[i].is_moved(before[i], to.minus(from))
+  }
+
+  claim every time: Fraction, side: Side {
+    played_by(after, time, side)
+      == if is_past(to, time, side) {
+        played_by(before, time.minus(to.minus(from)), side)
+      } else if is_past(from, time, side) {
+        none
+      } else {
+        played_by(before, time, side)
+      }
+  } by {
+    offset = to.minus(from)
+    agree(raw(from).plus(raw(to).minus(raw(from))), raw(to))
+    moving_keeps_sides(from, offset, time, side)
+    then = if is_past(to, time, side) { time.minus(offset) } else { time }
+    just_one_plays(before, then, side)
+    just_one_plays(after, time, side)
+    prove every i, placed in before {
+      after[i].covers(time, side)
+          == (placed.covers(then, side) and not is_within(from, to, time, side))
+        and (not after[i].covers(time, side) or after[i].playback(time) == placed.playback(then))
+    } by {
+      moving_keeps_sides(placed.start(), offset, time, side)
+      moving_keeps_sides(placed.end(), offset, time, side)
+      line.moves(placed.start(), placed.clip.first(), placed.clip.speed.value(), offset, time)
+      cases i < first
+    }
+  }
+}
+
+proof fn removing_regroups(start: Fraction, end: Fraction, time: Fraction, side: Side) {
+  claim time.minus(start.minus(end)) == time.plus(end.minus(start))
+  claim is_past(end, time.plus(end.minus(start)), side) == is_past(start, time, side)
+  claim if start.order(end) == 0 { time.plus(end.minus(start)) == time }
+
+  agree(raw(time).minus(raw(start).minus(raw(end))), raw(time).plus(raw(end).minus(raw(start))))
+  agree(raw(end).plus(raw(start).minus(raw(end))), raw(start))
+  moving_keeps_sides(end, start.minus(end), time, side)
+  fraction.lowest_terms_are_unique(start, end)
+  agree(raw(time).plus(raw(end).minus(raw(end))), raw(time))
+}
