@@ -5,7 +5,7 @@ import ../proofs/unreduced { agree, raw }
 import ./clip { Clip, Playback }
 import ./instant { Instant }
 import ./length { Length }
-import ./side { Side, is_within }
+import ./side { Side, is_past, is_within }
 import ./span { Span }
 
 // A clip on a track, and the span of the track in which it plays.
@@ -68,6 +68,11 @@ internal fn PlacedClip.source_instant(self, instant: Instant) -> Instant {
 
 // When one of the source's ticks would begin to play, if the clip were untrimmed.
 internal fn PlacedClip.start_of(self, source_tick: Int) -> Instant {
+  spec edge = @playback(@start()).edge_of(source_tick)
+
+  claim @source_at(result.value()) == edge
+
+  proof line.reaches(@start(), @clip.first(), @clip.speed.value(), edge)
   @span.start.plus(@clip.time_until(@clip.first_instant_of(source_tick)))
 }
 
@@ -102,4 +107,21 @@ internal fn PlacedClip.move(edit self, offset: Length) {
     @end().plus(offset.value()),
   )
   @span = @span.plus(offset)
+}
+
+internal proof fn PlacedClip.plays_just_its_part(self, time: Fraction, side: Side) {
+  require @covers(time, side)
+  claim @clip.reaches(@playback(time).tick(side))
+
+  (first, speed) = (@clip.first(), @clip.speed.value())
+  line.starts_at_first(@start(), first, speed)
+  line.keeps_or_reverses_order(@start(), first, speed, @start(), time)
+  line.keeps_or_reverses_order(@start(), first, speed, time, @end())
+  source_side = @playback(time).source_side(side)
+  prove is_within(
+    @clip.source.start.value(),
+    @clip.source.end.value(),
+    @source_at(time),
+    source_side,
+  )
 }

@@ -5,9 +5,41 @@ part of track
 // What's playing at an instant, and exactly where its source has got to.
 pub data Playing { placed: PlacedClip, source_instant: Instant, source_tick: Int }
 
+// Whether a lookup found the clip that plays on one side of a time, and the source's tick there.
+pub spec fn Track.is_found(
+  self,
+  time: Fraction,
+  side: Side,
+  placed: PlacedClip,
+  tick: Int,
+) -> Bool {
+  covering(@clips, time, side) is some(i)
+    and identical(placed, @clips[i])
+    and @plays(time, side) == some(placed.playback(time))
+    and tick == placed.playback(time).tick(side)
+}
+
+// Whether this source tick is the one that's playing, and an Int can't hold it.
+pub spec fn Track.is_too_large(self, time: Fraction, side: Side, tick: Int) -> Bool {
+  @plays(time, side) is some(playback) and tick == playback.tick(side) and not fits_int(tick)
+}
+
 // What's playing at this instant, or none if no clip is. Exactly between two of the source's ticks,
 // it gives the one that's about to play. To fill the ticks of a clock, use `at_tick`.
 pub fn Track.at(self, instant: Instant) -> Playing? fails TooLarge {
+  spec time = instant.value()
+
+  claim if fails TooLarge(e) { @is_too_large(time, :just_after, e.count.value()) }
+  claim if succeeds {
+    (result is none) == (covering(@clips, time, :just_after) is none)
+  }
+
+  claim if succeeds and result is some(found) {
+    @is_found(time, :just_after, found.placed, found.source_tick)
+      and found.source_instant.value() == found.placed.source_at(time)
+      and found.placed.clip.reaches(found.source_tick)
+  }
+
   @playing(instant, :just_after)
 }
 
@@ -18,18 +50,51 @@ pub data Showing { placed: PlacedClip, source_tick: Int, error: Length }
 // What's playing just before the middle of this tick, or none if no clip is. That's where snapping
 // decides which clip gets the tick, so this always agrees with `play_out`.
 pub fn Track.at_tick(self, clock: TickClock, tick: Int) -> Showing? fails TooLarge {
+  spec time = clock.middle_of(tick)
+
+  claim if fails TooLarge(e) { @is_too_large(time, :just_before, e.count.value()) }
+  claim if succeeds {
+    (result is none) == (covering(@clips, time, :just_before) is none)
+  }
+
+  claim if succeeds and result is some(found) {
+    @is_found(time, :just_before, found.placed, found.source_tick)
+      and found.placed.source_at(clock.time_of(tick).minus(found.error.value()))
+        == found.placed.playback(time).edge_of(found.source_tick)
+  }
+
+  // It never shows a source tick that's wholly outside the part that the clip uses.
+  claim if succeeds and result is some(found) { found.placed.clip.reaches(found.source_tick) }
+
   middle = clock.instant_at(Ratio.from_int(tick).plus(half))
   Playing { placed, source_tick, .. } = try @playing(middle, :just_before)
-  error = clock.instant(tick).since(placed.start_of(source_tick))
-  Showing { placed, source_tick, error }
+  (now, begins) = (clock.instant(tick), placed.start_of(source_tick))
+  proof agree(
+    raw(now.value()).minus(raw(now.value()).minus(raw(begins.value()))),
+    raw(begins.value()),
+  )
+  Showing { placed, source_tick, error: now.since(begins) }
 }
 
 const half = Ratio(1, 2)
 
 fn Track.playing(self, instant: Instant, side: Side) -> Playing? fails TooLarge {
+  spec time = instant.value()
+
+  claim if fails TooLarge(e) { @is_too_large(time, side, e.count.value()) }
+  claim if succeeds { (result is none) == (covering(@clips, time, side) is none) }
+  claim if succeeds and result is some(found) {
+    @is_found(time, side, found.placed, found.source_tick)
+      and found.source_instant.value() == found.placed.source_at(time)
+      and found.placed.clip.reaches(found.source_tick)
+  }
+
+  proof just_one_plays(@clips, time, side)
+  proof earlier_clips_are_over(@clips, time, side)
   placed = try @clips.get(@count_ended(instant, side))
   if not has_passed(placed.span.start, instant, side) { return none }
 
+  proof placed.plays_just_its_part(time, side)
   source_instant = placed.source_instant(instant)
   Playing { placed, source_instant, source_tick: placed.clip.tick_at(source_instant, side) }
 }

@@ -27,6 +27,11 @@ pub spec fn TickClock.tick_for(self, instant: Instant, rounding: Rounding) -> In
   rounded(@position(instant.value()), rounding)
 }
 
+// Halfway from a tick to the next.
+pub spec fn TickClock.middle_of(self, tick: Int) -> Fraction {
+  @time_at(integer(tick).plus(quotient(1, 2)))
+}
+
 // Whether `snapped` runs between these two ticks, and tells the truth about how far `span` moved.
 pub spec fn TickClock.is_snapped(self, span: Span, snapped: Snapped, start: Int, end: Int) -> Bool {
   snapped.start.count == start

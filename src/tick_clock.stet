@@ -126,7 +126,7 @@ internal proof fn TickClock.keeps_order(self, a: Fraction, b: Fraction) {
   algebra.adding_keeps_order(a.over(@rate.value()), b.over(@rate.value()), @origin.value())
 }
 
-proof fn TickClock.rounding_in_time(self, time: Fraction, rounding: Rounding) {
+internal proof fn TickClock.rounding_in_time(self, time: Fraction, rounding: Rounding) {
   claim @is_rounded(time, rounding, rounded(@position(time), rounding))
 
   position = @position(time)

@@ -9,10 +9,11 @@ import ./instant { Instant }
 import ./length { Length }
 import ./placed_clip { PlacedClip }
 import ./ratio { Ratio }
-import ./rounding { TooLarge }
+import ./rounding { TooLarge, rounded }
 import ./side { Side, has_passed, is_past, is_within, moving_keeps_sides }
 import ./span { Span }
 import ./tick_clock { Snapped, TickClock }
+import ./whole { fits_int }
 
 // Clips at exact instants, in order, and perhaps with gaps between them.
 pub type Track { pub readonly clips: List<PlacedClip> }
