@@ -5,6 +5,7 @@ import bytes
 import ./proofs/algebra
 import ./proofs/fraction { integer }
 import ./proofs/spelling { longest_half }
+import ./src/clip { Clip }
 import ./src/instant { Instant }
 import ./src/length { Length }
 import ./src/rate { Rate }
@@ -13,6 +14,7 @@ import ./src/retiming { Retiming }
 import ./src/rounding { Rounding }
 import ./src/span { Span }
 import ./src/tick_clock { Snapped, TickClock }
+import ./src/track { Track, covering }
 
 // Equal values are ==, however they were reached, and so each is one key in a Map.
 pub fn ratios_are_equal_by_value(a: Ratio, b: Ratio) -> Bool {
@@ -113,6 +115,12 @@ pub fn the_defaults_change_nothing(ticks: Int, from: Instant, to: Instant) -> Bo
   rate.per_second.compare(Ratio.from_int(ticks)) == 0
     and TickClock(rate).origin.compare(Instant.zero()) == 0
     and Retiming.place(from, to).speed.compare(Ratio.from_int(1)) == 0
+}
+
+pub fn a_clip_has_a_speed_of_one(name: Text, clock: TickClock, source: Span) -> Bool {
+  claim if succeeds { result }
+
+  Clip(name, clock, source).speed.compare(Ratio.from_int(1)) == 0
 }
 
 // Converting the parts and adding them is the same as converting the total.
@@ -316,4 +324,74 @@ pub fn retimed_ticks_are_on_the_retimed_clock(
   number = retiming.speed.sign() * tick
   proof played.position_is_undone(integer(number))
   played.count(retiming.instant(clock.instant(tick))) == number
+}
+
+// Every tick in a clip's snapped span shows that clip, and no other tick does.
+pub fn a_clip_shows_on_just_its_ticks(
+  track: Track,
+  index: Size,
+  clock: TickClock,
+  tick: Int,
+) -> ProofOnly<Bool> {
+  proved require index < track.clips.size
+  claim if succeeds { result }
+
+  placed = track.clips[index]
+  (ticks, showing) = (clock.snap_nearest(placed.span), track.at_tick(clock, tick))
+  proof track.ticks_follow_snapping(clock, index, tick)
+  proof_only(
+    (ticks.start.count <= tick < ticks.end.count)
+      == (showing is some(found) and identical(found.placed, placed))
+  )
+}
+
+// So the two ways to play a track agree, and a gap's ticks show nothing.
+pub fn a_segment_lists_what_its_ticks_show(
+  track: Track,
+  index: Size,
+  clock: TickClock,
+  tick: Int,
+) -> ProofOnly<Bool> {
+  claim if succeeds { result }
+
+  (segments, showing) = (track.play_out(clock), track.at_tick(clock, tick))
+  segment = segments.get(index) else return proof_only(true)
+  proof track.ticks_follow_snapping(clock, track.stretches(track.clips.size)[index].index, tick)
+  proof_only(
+    not (segment.ticks.start.count <= tick < segment.ticks.end.count)
+      or identical(showing?.placed, segment.placed)
+  )
+}
+
+pub fn a_cut_changes_nothing_that_a_tick_shows(
+  track: Track,
+  at: Instant,
+  clock: TickClock,
+  tick: Int,
+) -> Bool {
+  claim if succeeds { result }
+
+  var cut = copy track
+  cut.cut(at)
+  match (track.at_tick(clock, tick), cut.at_tick(clock, tick)) {
+    (none, none) => true
+    (some(before), some(after)) => {
+      proof {
+        (now, middle) = (clock.time_of(tick), clock.middle_of(tick))
+        before.placed.keeps_pace_with(
+          after.placed,
+          middle,
+          now.minus(before.error.value()),
+          now.minus(after.error.value()),
+        )
+        algebra.subtracting_twice(now, before.error.value())
+        algebra.subtracting_twice(now, after.error.value())
+      }
+
+      before.placed.clip.name == after.placed.clip.name
+        and before.source_tick == after.source_tick
+        and before.error.compare(after.error) == 0
+    }
+    else => false
+  }
 }

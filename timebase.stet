@@ -58,3 +58,4 @@ pub type DivisionByZero = ratio.DivisionByZero
 pub type Fraction = fraction.Fraction
 pub type Playback = clip.Playback
 pub type Side = side.Side
+pub type Stretch = track.Stretch

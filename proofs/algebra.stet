@@ -153,3 +153,9 @@ pub proof fn plus_regroups(a: Fraction, b: Fraction, c: Fraction) {
 
   agree(raw(a).plus(raw(b)).plus(raw(c)), raw(a).plus(raw(b).plus(raw(c))))
 }
+
+pub proof fn subtracting_twice(a: Fraction, b: Fraction) {
+  claim a.minus(a.minus(b)) == b
+
+  agree(raw(a).minus(raw(a).minus(raw(b))), raw(b))
+}

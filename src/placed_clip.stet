@@ -125,3 +125,21 @@ internal proof fn PlacedClip.plays_just_its_part(self, time: Fraction, side: Sid
     source_side,
   )
 }
+
+// Two pieces that play the same at one time reach each of the source's times together.
+pub proof fn PlacedClip.keeps_pace_with(
+  self,
+  other: PlacedClip,
+  time: Fraction,
+  a: Fraction,
+  b: Fraction,
+) {
+  require @playback(time) == other.playback(time), @source_at(a) == other.source_at(b)
+  claim a == b
+
+  (first, speed) = (@clip.first(), @clip.speed.value())
+  line.restarts(@start(), first, speed, time, b)
+  line.restarts(other.start(), other.clip.first(), speed, time, b)
+  line.keeps_or_reverses_order(@start(), first, speed, a, b)
+  fraction.lowest_terms_are_unique(a, b)
+}

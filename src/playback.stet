@@ -69,10 +69,7 @@ pub fn Track.at_tick(self, clock: TickClock, tick: Int) -> Showing? fails TooLar
   middle = clock.instant_at(Ratio.from_int(tick).plus(half))
   Playing { placed, source_tick, .. } = try @playing(middle, :just_before)
   (now, begins) = (clock.instant(tick), placed.start_of(source_tick))
-  proof agree(
-    raw(now.value()).minus(raw(now.value()).minus(raw(begins.value()))),
-    raw(begins.value()),
-  )
+  proof algebra.subtracting_twice(now.value(), begins.value())
   Showing { placed, source_tick, error: now.since(begins) }
 }
 
@@ -102,19 +99,71 @@ fn Track.playing(self, instant: Instant, side: Side) -> Playing? fails TooLarge 
 // A clip, or a gap between two clips if `placed` is none, and the ticks that it gets.
 pub data Segment { placed: PlacedClip?, ticks: Snapped }
 
+// One of a track's clips, or the gap before it.
+pub spec data Stretch { index: Int, is_gap: Bool }
+
+// The first so many clips, and the gaps between them.
+pub spec fn Track.stretches(self, count: Int) -> [Stretch] {
+  require 0 <= count <= @clips.size
+  claim every stretch in result { Int(stretch.is_gap) <= stretch.index < count }
+  decreases count
+
+  if count == 0 { return [] }
+  index = count - 1
+  has_gap = index > 0 and @clips[index - 1].end().below(@clips[index].start())
+  gaps = if has_gap { [Stretch { index, is_gap: true }] } else { [] }
+  @stretches(index) + gaps + [Stretch { index, is_gap: false }]
+}
+
+pub spec fn Track.is_listed(self, clock: TickClock, stretch: Stretch, segment: Segment) -> Bool {
+  opaque
+
+  require Int(stretch.is_gap) <= stretch.index < @clips.size
+
+  placed = @clips[stretch.index]
+  if stretch.is_gap {
+    segment.placed is none
+      and clock.is_nearest(@clips[stretch.index - 1].end(), placed.start(), segment.ticks)
+  } else {
+    identical(segment.placed, some(placed))
+      and clock.is_nearest(placed.start(), placed.end(), segment.ticks)
+  }
+}
+
+pub spec fn edges_fit(clock: TickClock, span: Span) -> Bool {
+  fits_int(clock.tick_for(span.start, :nearest)) and fits_int(clock.tick_for(span.end, :nearest))
+}
+
 // Each clip and each gap between clips, in order, snapped to the clock's nearest ticks. One that's
 // too short to get a tick is still listed.
 pub fn Track.play_out(self, clock: TickClock) -> List<Segment> fails TooLarge {
+  spec stretches = @stretches(@clips.size)
+
+  claim succeeds == every placed in @clips { edges_fit(clock, placed.span) }
+
+  claim if succeeds {
+    result.size == stretches.size
+      and every i, segment in result { @is_listed(clock, stretches[i], segment) }
+  }
+
   var segments = List<Segment>()
   for i, placed in @clips {
+    invariant every done in @clips[..i] { edges_fit(clock, done.span) }
+
+    invariant segments.size == @stretches(i).size
+    invariant every j, segment in segments { @is_listed(clock, @stretches(i)[j], segment) }
+
     if i > 0 {
       gap = Span.between(@clips[i - 1].span.end, placed.span.start)
       if not gap.is_empty() {
         segments.push(Segment { placed: none, ticks: clock.snap_nearest(gap) })
+        prove @is_listed(clock, Stretch { index: i, is_gap: true }, segments[segments.size - 1])
       }
     }
 
     segments.push(Segment { placed, ticks: clock.snap_nearest(placed.span) })
+    prove @is_listed(clock, Stretch { index: i, is_gap: false }, segments[segments.size - 1])
+    prove segments.size == @stretches(i + 1).size by { unfold @stretches(i + 1) 1 }
   }
 
   segments

@@ -42,6 +42,17 @@ pub spec fn TickClock.is_snapped(self, span: Span, snapped: Snapped, start: Int,
     and snapped.end.error.value() == @time_of(end).minus(span.end.value())
 }
 
+// Whether `snapped` is the time from `start` to `end`, moved to the nearest ticks.
+pub spec fn TickClock.is_nearest(self, start: Fraction, end: Fraction, snapped: Snapped) -> Bool {
+  (first, last) = (rounded(@position(start), :nearest), rounded(@position(end), :nearest))
+  snapped.start.count == first
+    and snapped.end.count == last
+    and snapped.span.start.value() == @time_of(first)
+    and snapped.span.end.value() == @time_of(last)
+    and snapped.start.error.value() == @time_of(first).minus(start)
+    and snapped.end.error.value() == @time_of(last).minus(end)
+}
+
 // Moves each edge to its nearest tick. Spans that touched still touch, and one that's shorter than
 // a tick may become empty.
 pub fn TickClock.snap_nearest(self, span: Span) -> Snapped fails TooLarge {
@@ -151,6 +162,22 @@ proof fn TickClock.nearest_keeps_order(self, a: Fraction, b: Fraction) {
   @keeps_order(x, y)
   (m, n) = (rounded(x, :nearest), rounded(y, :nearest))
   scaling_keeps_order(2 * m - 1, 2 * n + 1, x.bottom * y.bottom)
+}
+
+// An edge is snapped to a tick, or to an earlier one, just when it's before that tick's middle.
+pub proof fn TickClock.middles_decide_nearest(self, edge: Fraction, tick: Int) {
+  claim (rounded(@position(edge), :nearest) <= tick) == edge.below(@middle_of(tick))
+
+  (position, middle) = (@position(edge), quotient(2 * tick + 1, 2))
+  agree(raw(integer(tick)).plus(Unreduced { top: 1, bottom: 2 }), Unreduced {
+    top: 2 * tick + 1,
+    bottom: 2,
+  })
+
+  @position_is_undone(edge)
+  @keeps_order(position, middle)
+  algebra.compare_with_quotient(position, 2 * tick + 1, 2)
+  scaling_keeps_order(rounded(position, :nearest), tick, position.bottom)
 }
 
 proof fn TickClock.reaches_between_roundings(self, span: Span, tick: Int) {

@@ -275,3 +275,32 @@ proof fn removing_regroups(start: Fraction, end: Fraction, time: Fraction, side:
   fraction.lowest_terms_are_unique(start, end)
   agree(raw(time).plus(raw(end).minus(raw(end))), raw(time))
 }
+
+// A clip gets a tick just when it plays just before the tick's middle, and a gap gets none of
+// those.
+pub proof fn Track.ticks_follow_snapping(self, clock: TickClock, index: Int, tick: Int) {
+  require 0 <= index < @clips.size
+
+  spec found = covering(@clips, clock.middle_of(tick), :just_before)
+  spec start = clock.tick_for(@clips[index].span.start, :nearest)
+  spec end = clock.tick_for(@clips[index].span.end, :nearest)
+
+  claim (start <= tick < end) == (found == some(index))
+  claim if found is some(i) and identical(@clips[i], @clips[index]) { i == index }
+  claim if index > 0 and clock.tick_for(@clips[index - 1].span.end, :nearest) <= tick < start {
+    found is none
+  }
+
+  middle = clock.middle_of(tick)
+  just_one_plays(@clips, middle, :just_before)
+  earlier_clips_are_over(@clips, middle, :just_before)
+  prove every placed in @clips {
+    (clock.tick_for(placed.span.start, :nearest) <= tick)
+        == is_past(placed.start(), middle, :just_before)
+      and (clock.tick_for(placed.span.end, :nearest) <= tick)
+        == is_past(placed.end(), middle, :just_before)
+  } by {
+    clock.middles_decide_nearest(placed.start(), tick)
+    clock.middles_decide_nearest(placed.end(), tick)
+  }
+}
