@@ -70,6 +70,7 @@ pub proof fn keeps_or_reverses_order(
   claim along(start, first, speed, a).order(along(start, first, speed, b))
     == if speed.top < 0 { b.order(a) } else { a.order(b) }
 
+  // Each of the line's three steps keeps the order, except for multiplying by a negative speed.
   algebra.adding_is_undone(a, start)
   algebra.adding_is_undone(b, start)
   algebra.adding_keeps_order(a.minus(start), b.minus(start), start)
@@ -83,6 +84,4 @@ pub proof fn keeps_or_reverses_order(
   }
 
   algebra.adding_keeps_order(x, y, first)
-  agree(raw(first).plus(raw(x)), raw(x).plus(raw(first)))
-  agree(raw(first).plus(raw(y)), raw(y).plus(raw(first)))
 }

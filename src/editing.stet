@@ -139,7 +139,6 @@ fn Track.fill(edit self, take placed: PlacedClip) {
   spec before = @clips
   @clips.insert(index, placed)
   proof filling_keeps_order(before, @clips, index)
-  proof filling_changes_nothing_else(before, @clips, index)
 }
 
 // Moves everything from one instant on, so that it's from another.

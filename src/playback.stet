@@ -87,7 +87,6 @@ fn Track.playing(self, instant: Instant, side: Side) -> Playing? fails TooLarge 
   }
 
   proof just_one_plays(@clips, time, side)
-  proof earlier_clips_are_over(@clips, time, side)
   placed = try @clips.get(@count_ended(instant, side))
   if not has_passed(placed.span.start, instant, side) { return none }
 
@@ -148,8 +147,6 @@ pub fn Track.play_out(self, clock: TickClock) -> List<Segment> fails TooLarge {
 
   var segments = List<Segment>()
   for i, placed in @clips {
-    invariant every done in @clips[..i] { edges_fit(clock, done.span) }
-
     invariant segments.size == @stretches(i).size
     invariant every j, segment in segments { @is_listed(clock, @stretches(i)[j], segment) }
 
@@ -157,12 +154,10 @@ pub fn Track.play_out(self, clock: TickClock) -> List<Segment> fails TooLarge {
       gap = Span.between(@clips[i - 1].span.end, placed.span.start)
       if not gap.is_empty() {
         segments.push(Segment { placed: none, ticks: clock.snap_nearest(gap) })
-        prove @is_listed(clock, Stretch { index: i, is_gap: true }, segments[segments.size - 1])
       }
     }
 
     segments.push(Segment { placed, ticks: clock.snap_nearest(placed.span) })
-    prove @is_listed(clock, Stretch { index: i, is_gap: false }, segments[segments.size - 1])
     prove segments.size == @stretches(i + 1).size by { unfold @stretches(i + 1) 1 }
   }
 

@@ -169,10 +169,6 @@ pub proof fn TickClock.middles_decide_nearest(self, edge: Fraction, tick: Int) {
   claim (rounded(@position(edge), :nearest) <= tick) == edge.below(@middle_of(tick))
 
   (position, middle) = (@position(edge), quotient(2 * tick + 1, 2))
-  agree(raw(integer(tick)).plus(Unreduced { top: 1, bottom: 2 }), Unreduced {
-    top: 2 * tick + 1,
-    bottom: 2,
-  })
 
   @position_is_undone(edge)
   @keeps_order(position, middle)

@@ -2,7 +2,7 @@ part shared_ticks, snapping
 
 import ../proofs/algebra
 import ../proofs/fraction { Fraction, integer, quotient }
-import ../proofs/unreduced { Unreduced, agree, raw }
+import ../proofs/unreduced { agree, raw }
 import ./congruence { cycle_is, first_whole, is_in_cycle }
 import ./instant { Instant }
 import ./length { Length, Rounded }

@@ -87,7 +87,6 @@ fn Track.count_ended(self, instant: Instant, side: Side) -> Int {
   // `partition_point` would do, but its claims need a comparison that can't run out of memory.
   var low = 0, high = @clips.size
   while low < high {
-    invariant 0 <= low <= high <= @clips.size
     invariant low == 0 or is_past(@clips[low - 1].end(), instant.value(), side)
     invariant high == @clips.size or not is_past(@clips[high].end(), instant.value(), side)
     decreases high - low

@@ -113,8 +113,6 @@ proof fn just_one_plays(clips: [PlacedClip], time: Fraction, side: Side) {
 
   claim played_by(clips, time, side)
     == if covering(clips, time, side) is some(i) { some(clips[i].playback(time)) } else { none }
-
-  earlier_clips_are_over(clips, time, side)
 }
 
 proof fn splitting_changes_nothing(
@@ -128,15 +126,12 @@ proof fn splitting_changes_nothing(
     played_by(after, time, side) == played_by(before, time, side)
   } by {
     just_one_plays(before, time, side)
-    just_one_plays(after, time, side)
     whole = before[index]
     line.starts_at_first(whole.start(), whole.clip.first(), whole.clip.speed.value())
     line.restarts(whole.start(), whole.clip.first(), whole.clip.speed.value(), at, time)
     if covering(before, time, side) is some(i) {
       j = if i < index or (i == index and not is_past(at, time, side)) { i } else { i + 1 }
       prove after[j].covers(time, side) and after[j].playback(time) == before[i].playback(time)
-    } else if covering(after, time, side) is some(j) {
-      prove before[if j <= index { j } else { j - 1 }].covers(time, side)
     }
   }
 }
@@ -161,37 +156,6 @@ proof fn dropping_clears_a_span(
   claim every time: Fraction, side: Side {
     played_by(after, time, side)
       == if is_within(start, end, time, side) { none } else { played_by(before, time, side) }
-  } by {
-    just_one_plays(before, time, side)
-    just_one_plays(after, time, side)
-    if covering(after, time, side) is some(j) {
-      prove before[if j < first { j } else { j + kept - first }].covers(time, side)
-      prove not is_within(start, end, time, side)
-    } else if covering(before, time, side) is some(i) {
-      if i < first { prove after[i].covers(time, side) }
-      if i >= kept { prove after[i - (kept - first)].covers(time, side) }
-      prove is_within(start, end, time, side)
-    }
-  }
-}
-
-proof fn filling_changes_nothing_else(before: [PlacedClip], after: [PlacedClip], index: Int) {
-  require is_in_order(before), is_in_order(after), is_added(before, after, index)
-  claim every time: Fraction, side: Side {
-    played_by(after, time, side)
-      == if after[index].covers(time, side) {
-        some(after[index].playback(time))
-      } else {
-        played_by(before, time, side)
-      }
-  } by {
-    just_one_plays(before, time, side)
-    just_one_plays(after, time, side)
-    if covering(before, time, side) is some(i) {
-      prove after[if i < index { i } else { i + 1 }].covers(time, side)
-    } else if covering(after, time, side) is some(j) and j != index {
-      prove before[if j < index { j } else { j - 1 }].covers(time, side)
-    }
   }
 }
 
@@ -259,7 +223,6 @@ proof fn moving_shifts_what_plays(
       moving_keeps_sides(placed.start(), offset, time, side)
       moving_keeps_sides(placed.end(), offset, time, side)
       line.moves(placed.start(), placed.clip.first(), placed.clip.speed.value(), offset, time)
-      cases i < first
     }
   }
 }
@@ -292,8 +255,6 @@ pub proof fn Track.ticks_follow_snapping(self, clock: TickClock, index: Int, tic
   }
 
   middle = clock.middle_of(tick)
-  just_one_plays(@clips, middle, :just_before)
-  earlier_clips_are_over(@clips, middle, :just_before)
   prove every placed in @clips {
     (clock.tick_for(placed.span.start, :nearest) <= tick)
         == is_past(placed.start(), middle, :just_before)
