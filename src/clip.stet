@@ -1,5 +1,5 @@
 import ../proofs/algebra
-import ../proofs/fraction { Fraction, integer }
+import ../proofs/fraction { Fraction }
 import ../proofs/line { along }
 import ./instant { Instant }
 import ./length { Length }

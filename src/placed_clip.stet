@@ -1,11 +1,10 @@
 import ../proofs/algebra
-import ../proofs/fraction { Fraction, integer }
+import ../proofs/fraction { Fraction }
 import ../proofs/line { along }
-import ../proofs/unreduced { agree, raw }
 import ./clip { Clip, Playback }
 import ./instant { Instant }
 import ./length { Length }
-import ./side { Side, is_past, is_within }
+import ./side { Side, is_within }
 import ./span { Span }
 
 // A clip on a track, and the span of the track in which it plays.

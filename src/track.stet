@@ -1,7 +1,7 @@
 part editing, playback, track_lemmas
 
 import ../proofs/algebra
-import ../proofs/fraction { Fraction, integer, quotient }
+import ../proofs/fraction { Fraction, integer }
 import ../proofs/line
 import ../proofs/unreduced { agree, raw }
 import ./clip { Clip, Playback }
@@ -9,7 +9,7 @@ import ./instant { Instant }
 import ./length { Length }
 import ./placed_clip { PlacedClip }
 import ./ratio { Ratio }
-import ./rounding { TooLarge, rounded }
+import ./rounding { TooLarge }
 import ./side { Side, has_passed, is_past, is_within, moving_keeps_sides }
 import ./span { Span }
 import ./tick_clock { Snapped, TickClock }

@@ -1,4 +1,5 @@
-// Why a track's searches find the right clip, and its edits keep the clips in order.
+// Why a track's searches find the right clip, and its edits keep the clips in order and change just
+// what they say they do.
 
 part of track
 
