@@ -99,8 +99,8 @@ The calls in bench/main.stet take 0.5 to 2 µs each on one server core. They get
 denominator grows, and a sum over 3,000 unrelated rates takes 13 ms in all.
 
 ## Tracks
-`track.clips` lists each `PlacedClip` in order, as its `clip` and the `span` in which it plays. A clip
-with a negative speed plays backward from its end. Edits round nothing and can't fail.
+`track.clips` lists each `PlacedClip` in order, as its `clip` and the `span` in which it plays. A
+clip with a negative speed plays backward from its end. Edits round nothing and can't fail.
 
 | Edit | What it does |
 |-|-|
@@ -119,9 +119,9 @@ speed. Pieces never rejoin, and none is empty.
   play, so in reverse the lower.
 - **`play_out(clock)`** gives a `Segment` for each clip and each gap between clips, snapped to the
   nearest ticks. A gap's `placed` is none. One that's too short to get a tick is still listed.
-- **`at_tick(clock, tick)`** gives the clip and source tick that are `Showing` just before the tick's
-  middle, or none. Its `error` is the tick's instant, less the instant at which that source tick
-  would begin to play if the clip were untrimmed, so it may be negative.
+- **`at_tick(clock, tick)`** gives the clip and source tick that are `Showing` just before the
+  tick's middle, or none. Its `error` is the tick's instant, less the instant at which that source
+  tick would begin to play if the clip were untrimmed, so it may be negative.
 - **To fill a clock's ticks, use `at_tick` and not `at`.** A clip's first tick may be just before it
   starts, where `at` finds the clip before.
 
@@ -152,10 +152,24 @@ proofs/fraction.stet, and the laws about several calls are in proved.stet.
 - Both clocks tick at the instant that `next_tick_with` gives, and at no earlier one since `after`.
   It's none only if they never tick together. The clock from `shared_with` ticks just when both do,
   and its origin is the first such tick at or after the first clock's origin.
-- By default, a rate is per second, a clock starts at zero and `place` has a speed of 1.
+- By default, a rate is per second, a clock starts at zero, and `place` and a clip have speed 1.
 - `Ratio.parse` reads back what a Ratio prints, unless a half has more than `max_digits` digits, and
   then it gives none. It accepts only a whole number or a fraction, and gives its exact value.
   A Ratio of any size reads back from `bytes.encode`.
+
+And of tracks:
+- A clip is refused just when its span is empty or its speed is zero. A track's clips are in order
+  and never overlap. None is empty, and each lasts just long enough to play its part of the source.
+- Each edit leaves the right name, clock, speed and source instant playing, both at and just before
+  every instant. What it doesn't clear plays as it did, moved by exactly the time that was inserted
+  or removed before it. A cut adds one clip if it's inside one, and otherwise changes nothing.
+- `at` and `at_tick` give the clip and source tick that are playing, with the true source instant or
+  error, and none just when no clip is. They fail just when that source tick doesn't fit an Int.
+- `play_out` lists each clip and each gap in order, with the nearest ticks and the true errors. It
+  fails just when one of those ticks doesn't fit an Int.
+- Every tick in a clip's snapped span shows that clip, no other tick does, and a gap's ticks show
+  nothing. No lookup gives a source tick that's wholly outside the part that the clip uses.
+- A cut never changes the source tick that any tick shows, or its error.
 
 The proofs rely on the claims of std, including its Maps, and of Stet's `big` package. They cover
 the calls that return, so not one that runs out of memory, and they say nothing about speed. A snap
@@ -164,10 +178,14 @@ that fails with `TooLarge` has no result, so the laws about snapped spans don't 
 ## What's only tested
 - A Ratio's trip through JSON. Its text and the reader of that text are proved, but not the two
   together with JSON around them.
+- That lift, remove, overwrite and insert split clips only where they have to, and that pieces never
+  rejoin. What plays after them is proved, but not how it's divided into clips.
+- Which edge `play_out` names when it fails.
+- That a track of 100,000 clips is quick, which test/loggers_year.stet times.
 - How the other types print, and the failures' messages, including the limit that JSON's gives.
 - That the package works inside another project. test/importer.sh adds it to a new one, runs the
   example above, the demo and tests/ there, and proves the package's claims again.
 
 timebase.tests also compares the package with a plain model that counts in whole numbers, which
-would catch a mistake in the claims' own arithmetic. `stet prove --thorough` and then
-`stet test --thorough --scripts` check everything.
+would catch a mistake in the claims' own arithmetic, and tests/track_model.tests does the same for
+tracks. `stet prove --thorough` and then `stet test --thorough --scripts` check everything.
