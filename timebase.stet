@@ -47,6 +47,9 @@ pub type Snapped = tick_clock.Snapped
 pub type Inexact = rounding.Inexact
 pub type TooLarge = rounding.TooLarge
 
+// Why a timecode is refused.
+pub type NoTimecode = tick_clock.NoTimecode
+
 // Why a value can't be made.
 pub type InvalidRate = rate.InvalidRate
 pub type EndsBeforeStart = span.EndsBeforeStart

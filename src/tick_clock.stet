@@ -1,4 +1,4 @@
-part shared_ticks, snapping
+part shared_ticks, snapping, timecode
 
 import ../proofs/algebra
 import ../proofs/fraction { Fraction, integer, quotient }
@@ -6,6 +6,7 @@ import ../proofs/unreduced { agree, raw }
 import ./congruence { cycle_is, first_whole, is_in_cycle }
 import ./instant { Instant }
 import ./length { Length, Rounded }
+import ./numbering { Numbering }
 import ./rate { Rate }
 import ./ratio { Ratio }
 import ./rounding { Inexact, Rounding, TooLarge, round, rounded, to_count }

@@ -1,0 +1,72 @@
+// Worked examples of timecode, through the public calls.
+
+import timebase { Instant, Length, NoTimecode, Rate, Ratio, TickClock, TooLarge }
+
+const pal = TickClock(Rate(25))
+const film = TickClock(Rate(24_000, 1001))
+const ntsc = TickClock(Rate(30_000, 1001))
+const audio = Rate(48_000)
+
+fn expect_timecode(clock: TickClock, frame: Int, text: Str) {
+  expect clock.timecode(clock.instant(frame)) == text
+}
+
+test "frames are counted in hours, minutes, seconds and frames" {
+  expect_timecode(pal, 0, "00:00:00:00")
+  expect_timecode(pal, 24, "00:00:00:24")
+  expect_timecode(pal, 25, "00:00:01:00")
+  expect_timecode(pal, 90_137, "01:00:05:12")
+  expect_timecode(TickClock(Rate(1)), 61, "00:01:01:00")
+  expect_timecode(TickClock(Rate(100)), 199, "00:00:01:99")
+}
+
+test "hours never wrap, and frames before the origin have a minus sign" {
+  expect_timecode(pal, 2_160_000, "24:00:00:00")
+  expect_timecode(pal, 9_000_000, "100:00:00:00")
+  expect_timecode(pal, -1, "-00:00:00:01")
+  expect_timecode(pal, -90_137, "-01:00:05:12")
+}
+
+test "a slowed rate has the frames a second of its whole number" {
+  expect film.instant(86_400) == Instant(18_018, Rate(5))
+  expect_timecode(film, 86_400, "01:00:00:00")
+  expect_timecode(ntsc, 1800, "00:01:00:00")
+  expect_timecode(ntsc, 107_892, "00:59:56:12")
+}
+
+test "each whole rate up to 100 has timecode, slowed or not" {
+  whole = each(1..=100)
+  clock = TickClock(each(Rate(whole), Rate(1000 * whole, 1001)))
+  expect_timecode(clock, whole, "00:00:01:00")
+}
+
+test "a frame lasts until the next, on both sides of the origin" {
+  sample = Length(1, audio)
+  expect pal.timecode(pal.instant(1).minus(sample)) == "00:00:00:00"
+  expect pal.timecode(pal.instant(1).plus(sample)) == "00:00:00:01"
+  expect pal.timecode(pal.instant(0).minus(sample)) == "-00:00:00:01"
+  expect pal.timecode(pal.instant(-1).minus(sample)) == "-00:00:00:02"
+}
+
+test "timecode counts from the clock's origin" {
+  tape = TickClock(Rate(25), origin: Instant(-36_000, Rate(1)))
+  expect tape.timecode(Instant.zero()) == "10:00:00:00"
+  expect tape.timecode(Instant(96_000, audio)) == "10:00:02:00"
+}
+
+test "any other clock is refused" {
+  rate = each(audio, Rate(2997, 100), Rate(101), Rate(101_000, 1001), Rate(1, 2), Rate(25, 2))
+  expect TickClock(rate).timecode(Instant.zero()) fails NoTimecode(e) and e.rate == rate
+}
+
+test "each frame that fits an Int has a timecode, and the next is too large" {
+  expect_timecode(pal, Int.max_value(), "102481911520608:37:12:07")
+  expect_timecode(pal, Int.min_value(), "-102481911520608:37:12:08")
+
+  frame = Length(1, pal.rate)
+  (late, early) =
+    (pal.instant(Int.max_value()).plus(frame), pal.instant(Int.min_value()).minus(frame))
+  expect pal.timecode(late) fails TooLarge(e) and "{e.count}" == "9223372036854775808"
+  expect pal.timecode(early) fails TooLarge(e) and "{e.count}" == "-9223372036854775809"
+  expect TickClock(audio).timecode(late) fails NoTimecode { .. }
+}
