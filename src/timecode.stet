@@ -2,16 +2,20 @@
 
 part of tick_clock
 
-// The clock is at fault, since its rate has no timecode.
-pub data NoTimecode { rate: Rate }
+// The clock is at fault, since its rate has no timecode of the kind that was asked for.
+pub data NoTimecode { rate: Rate, drop_frame: Bool }
 
 pub NoTimecode is Shown {
-  fn text(self) -> Text { "a clock of {@rate} a second has no timecode" }
+  fn text(self) -> Text {
+    kind = if @drop_frame { "drop-frame timecode" } else { "timecode" }
+    "a clock of {@rate} a second has no {kind}"
+  }
 }
 
 // The timecode of the frame in which this instant falls, such as "01:00:05:12". A frame is one
-// tick, and lasts until the next.
-pub fn TickClock.timecode(self, instant: Instant) -> Text fails NoTimecode | TooLarge {
-  numbering = Numbering.of_rate(@rate) else fail NoTimecode { rate: @rate }
+// tick, and lasts until the next. Drop-frame has a semicolon before the frames.
+pub fn TickClock.timecode(self, instant: Instant, drop_frame: Bool = false) -> Text
+    fails NoTimecode | TooLarge {
+  numbering = Numbering.of_rate(@rate, drop_frame) else fail NoTimecode { rate: @rate, drop_frame }
   numbering.write(to_count(round(@ticks(instant), :floor)))
 }

@@ -5,10 +5,11 @@ import timebase { Instant, Length, NoTimecode, Rate, Ratio, TickClock, TooLarge 
 const pal = TickClock(Rate(25))
 const film = TickClock(Rate(24_000, 1001))
 const ntsc = TickClock(Rate(30_000, 1001))
+const fast_ntsc = TickClock(Rate(60_000, 1001))
 const audio = Rate(48_000)
 
 fn expect_timecode(clock: TickClock, frame: Int, text: Str) {
-  expect clock.timecode(clock.instant(frame)) == text
+  expect clock.timecode(clock.instant(frame), drop_frame: text.has(';')) == text
 }
 
 test "frames are counted in hours, minutes, seconds and frames" {
@@ -40,6 +41,26 @@ test "each whole rate up to 100 has timecode, slowed or not" {
   expect_timecode(clock, whole, "00:00:01:00")
 }
 
+test "drop-frame skips two labels at 30,000 in 1,001 seconds, except in every tenth minute" {
+  expect_timecode(ntsc, 0, "00:00:00;00")
+  expect_timecode(ntsc, 1799, "00:00:59;29")
+  expect_timecode(ntsc, 1800, "00:01:00;02")
+  expect_timecode(ntsc, 17_981, "00:09:59;29")
+  expect_timecode(ntsc, 17_982, "00:10:00;00")
+  expect_timecode(ntsc, 107_892, "01:00:00;00")
+  expect_timecode(ntsc, -1800, "-00:01:00;02")
+}
+
+test "drop-frame skips four labels at 60,000 in 1,001 seconds" {
+  expect_timecode(fast_ntsc, 3599, "00:00:59;59")
+  expect_timecode(fast_ntsc, 3600, "00:01:00;04")
+  expect_timecode(fast_ntsc, 35_964, "00:10:00;00")
+}
+
+test "drop-frame is only given on request" {
+  expect ntsc.timecode(ntsc.instant(1800)) == "00:01:00:00"
+}
+
 test "a frame lasts until the next, on both sides of the origin" {
   sample = Length(1, audio)
   expect pal.timecode(pal.instant(1).minus(sample)) == "00:00:00:00"
@@ -56,7 +77,21 @@ test "timecode counts from the clock's origin" {
 
 test "any other clock is refused" {
   rate = each(audio, Rate(2997, 100), Rate(101), Rate(101_000, 1001), Rate(1, 2), Rate(25, 2))
-  expect TickClock(rate).timecode(Instant.zero()) fails NoTimecode(e) and e.rate == rate
+  drop_frame = each(false, true)
+  expect TickClock(rate).timecode(Instant.zero(), drop_frame) fails NoTimecode(e)
+    and e == NoTimecode { rate, drop_frame }
+}
+
+test "drop-frame is refused at any other rate" {
+  clock = TickClock(each(Rate(30), Rate(60), film.rate, Rate(90_000, 1001)))
+  expect clock.timecode(Instant.zero(), drop_frame: true) fails NoTimecode { drop_frame: true, .. }
+}
+
+test "a refusal says what's wrong" {
+  expect TickClock(audio).timecode(Instant.zero()) fails NoTimecode(e)
+    and "{e}" == "a clock of 48000 a second has no timecode"
+  expect film.timecode(Instant.zero(), drop_frame: true) fails NoTimecode(e)
+    and "{e}" == "a clock of 24000/1001 a second has no drop-frame timecode"
 }
 
 test "each frame that fits an Int has a timecode, and the next is too large" {
