@@ -49,6 +49,7 @@ pub type TooLarge = rounding.TooLarge
 
 // Why a timecode is refused.
 pub type NoTimecode = tick_clock.NoTimecode
+pub type InvalidTimecode = tick_clock.InvalidTimecode
 
 // Why a value can't be made.
 pub type InvalidRate = rate.InvalidRate

@@ -38,12 +38,17 @@ fn Numbering.per_short_minute(self) -> Int { 60 * @per_second - @skipped }
 fn Numbering.per_ten_minutes(self) -> Int { 10 * @per_short_minute() + @skipped }
 fn Numbering.per_hour(self) -> Int { 6 * @per_ten_minutes() }
 
+// What comes before the frames.
+fn Numbering.mark(self) -> u8 {
+  if @skipped > 0 { ';' } else { ':' }
+}
+
 pub fn Numbering.write(self, frame: Int) -> Text {
   // Dividing comes first, since the lowest Int can't be negated.
   hours = (frame / @per_hour()).abs()
   Label { minutes, seconds, frames } = @label_in_hour((frame % @per_hour()).abs())
   sign = if frame < 0 { "-" } else { "" }
-  mark = if @skipped > 0 { ";" } else { ":" }
+  mark = Char(@mark())
   "{sign}{hours.zero_pad(2)}:{minutes.zero_pad(2)}:{seconds.zero_pad(2)}{mark}{frames.zero_pad(2)}"
 }
 
@@ -58,4 +63,46 @@ fn Numbering.label_in_hour(self, frame: Int) -> Label {
     seconds: in_minute / @per_second,
     frames: in_minute % @per_second,
   }
+}
+
+// The frame that has this timecode, however large it is. It's none for text that no frame has.
+pub fn Numbering.read(self, text: Str) -> Whole? {
+  unsigned = text.strip_prefix("-") else return @read_unsigned(text)
+  frame = try @read_unsigned(unsigned)
+  if frame.sign() == 0 { none } else { frame.negated() }
+}
+
+fn Numbering.read_unsigned(self, text: Str) -> Whole? {
+  (before, after) = text.cut(':')
+  in_hour = try @frame_in_hour(try @read_label(try after))
+  hours = try read_hours(before)
+  hours.times(Whole(@per_hour())).plus(Whole(in_hour))
+}
+
+// Two digits, or more with no leading zero.
+fn read_hours(text: Str) -> Whole? {
+  if text.size < 2 or not text[0].is_digit() or (text.size > 2 and text[0] == '0') { return none }
+  Whole.parse(text, max_digits: text.size)
+}
+
+fn Numbering.read_label(self, text: Str) -> Label? {
+  if text.size != 8 or text[2] != ':' or text[5] != @mark() { return none }
+  Label {
+    minutes: try two_digits(text[0], text[1]),
+    seconds: try two_digits(text[3], text[4]),
+    frames: try two_digits(text[6], text[7]),
+  }
+}
+
+fn two_digits(tens: u8, units: u8) -> Int? {
+  10 * Int(try tens.to_digit(10)) + Int(try units.to_digit(10))
+}
+
+// It's none if a field is too large, or the label is skipped.
+fn Numbering.frame_in_hour(self, label: Label) -> Int? {
+  if label.minutes >= 60 or label.seconds >= 60 or label.frames >= @per_second { return none }
+  (tens, units) = (label.minutes / 10, label.minutes % 10)
+  in_minute = label.seconds * @per_second + label.frames
+  if units > 0 and in_minute < @skipped { return none }
+  tens * @per_ten_minutes() + units * @per_short_minute() + in_minute
 }

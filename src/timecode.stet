@@ -12,10 +12,29 @@ pub NoTimecode is Shown {
   }
 }
 
+// The text is at fault, since no frame of the clock has it as its timecode.
+pub data InvalidTimecode {}
+
+pub InvalidTimecode is Shown {
+  fn text(self) -> Text { "that isn't the timecode of any frame of this clock" }
+}
+
 // The timecode of the frame in which this instant falls, such as "01:00:05:12". A frame is one
 // tick, and lasts until the next. Drop-frame has a semicolon before the frames.
 pub fn TickClock.timecode(self, instant: Instant, drop_frame: Bool = false) -> Text
     fails NoTimecode | TooLarge {
-  numbering = Numbering.of_rate(@rate, drop_frame) else fail NoTimecode { rate: @rate, drop_frame }
+  numbering = @numbering(drop_frame)
   numbering.write(to_count(round(@ticks(instant), :floor)))
+}
+
+// When the frame that has this timecode starts. Text with a semicolon is taken as drop-frame, and
+// only text that could have been written for this clock is accepted.
+pub fn TickClock.read_timecode(self, text: Str) -> Instant
+    fails NoTimecode | InvalidTimecode | TooLarge {
+  frame = @numbering(drop_frame: text.has(';')).read(text) else fail InvalidTimecode {}
+  @instant(to_count(frame))
+}
+
+fn TickClock.numbering(self, drop_frame: Bool) -> Numbering fails NoTimecode {
+  Numbering.of_rate(@rate, drop_frame) else fail NoTimecode { rate: @rate, drop_frame }
 }

@@ -1,6 +1,6 @@
 // Worked examples of timecode, through the public calls.
 
-import timebase { Instant, Length, NoTimecode, Rate, Ratio, TickClock, TooLarge }
+import timebase { Instant, InvalidTimecode, Length, NoTimecode, Rate, Ratio, TickClock, TooLarge }
 
 const pal = TickClock(Rate(25))
 const film = TickClock(Rate(24_000, 1001))
@@ -10,6 +10,7 @@ const audio = Rate(48_000)
 
 fn expect_timecode(clock: TickClock, frame: Int, text: Str) {
   expect clock.timecode(clock.instant(frame), drop_frame: text.has(';')) == text
+  expect clock.read_timecode(text) == clock.instant(frame)
 }
 
 test "frames are counted in hours, minutes, seconds and frames" {
@@ -73,6 +74,8 @@ test "timecode counts from the clock's origin" {
   tape = TickClock(Rate(25), origin: Instant(-36_000, Rate(1)))
   expect tape.timecode(Instant.zero()) == "10:00:00:00"
   expect tape.timecode(Instant(96_000, audio)) == "10:00:02:00"
+  expect tape.read_timecode("10:00:00:00") == Instant.zero()
+  expect tape.read_timecode("10:00:02:00") == Instant(96_000, audio)
 }
 
 test "any other clock is refused" {
@@ -80,11 +83,13 @@ test "any other clock is refused" {
   drop_frame = each(false, true)
   expect TickClock(rate).timecode(Instant.zero(), drop_frame) fails NoTimecode(e)
     and e == NoTimecode { rate, drop_frame }
+  expect TickClock(rate).read_timecode("00:00:00:00") fails NoTimecode { .. }
 }
 
 test "drop-frame is refused at any other rate" {
   clock = TickClock(each(Rate(30), Rate(60), film.rate, Rate(90_000, 1001)))
   expect clock.timecode(Instant.zero(), drop_frame: true) fails NoTimecode { drop_frame: true, .. }
+  expect clock.read_timecode("00:00:00;00") fails NoTimecode { drop_frame: true, .. }
 }
 
 test "a refusal says what's wrong" {
@@ -92,6 +97,8 @@ test "a refusal says what's wrong" {
     and "{e}" == "a clock of 48000 a second has no timecode"
   expect film.timecode(Instant.zero(), drop_frame: true) fails NoTimecode(e)
     and "{e}" == "a clock of 24000/1001 a second has no drop-frame timecode"
+  expect pal.read_timecode("") fails InvalidTimecode(e)
+    and "{e}" == "that isn't the timecode of any frame of this clock"
 }
 
 test "each frame that fits an Int has a timecode, and the next is too large" {
@@ -104,4 +111,70 @@ test "each frame that fits an Int has a timecode, and the next is too large" {
   expect pal.timecode(late) fails TooLarge(e) and "{e.count}" == "9223372036854775808"
   expect pal.timecode(early) fails TooLarge(e) and "{e.count}" == "-9223372036854775809"
   expect TickClock(audio).timecode(late) fails NoTimecode { .. }
+}
+
+test "a timecode that's read can be counted at another rate" {
+  expect ntsc.read_timecode("00:01:00;02").count(audio) == 2_882_880
+}
+
+test "a skipped label is refused for its text" {
+  text = each("00:01:00;00", "00:01:00;01", "-01:59:00;01")
+  expect ntsc.read_timecode(text) fails InvalidTimecode {}
+  expect fast_ntsc.read_timecode("00:01:00;03") fails InvalidTimecode {}
+}
+
+test "text that couldn't have been written is refused" {
+  text = each(
+    "00:00:00:25",
+    "00:60:00:00",
+    "1:00:00:00",
+    "001:00:00:00",
+    "-00:00:00:00",
+    "00:00:01",
+    "",
+    "00:00:60:00",
+    "00:00:00:001",
+    "00:00:00:1",
+    "00:00:00:00:00",
+    "00:00:00.00",
+    "-",
+    "+01:00:00:00",
+    "+1:00:00:00",
+    "--01:00:00:00",
+    "--1:00:00:00",
+    "00:-1:00:00",
+    "00:00:00:+1",
+    " 00:00:00:00",
+    "00:00:00:00\n",
+    "1_0:00:00:00",
+    "0a:00:00:00",
+    "00:00:00:0a",
+    "00:00:00:é",
+    "٠١:00:00:00",
+  )
+  expect pal.read_timecode(text) fails InvalidTimecode {}
+}
+
+test "drop-frame has just one semicolon, before the frames" {
+  text = each("00;00;01;00", "00:00;01:00", "00:00;01;00", "00:00:01:00;", "-00:00:00;00", ";")
+  expect ntsc.read_timecode(text) fails InvalidTimecode {}
+}
+
+test "reading blames the clock, even if the text is wrong too" {
+  expect TickClock(audio).read_timecode("") fails NoTimecode { drop_frame: false, .. }
+
+  text = each("00:00:01;00", "00:00:00;99", "00;00;01;00")
+  expect pal.read_timecode(text) fails NoTimecode { drop_frame: true, .. }
+}
+
+test "a timecode whose frame doesn't fit an Int is too large, unless its text is wrong" {
+  expect pal.read_timecode("102481911520608:37:12:08") fails TooLarge(e)
+    and "{e.count}" == "9223372036854775808"
+  expect pal.read_timecode("-102481911520608:37:12:09") fails TooLarge(e)
+    and "{e.count}" == "-9223372036854775809"
+
+  // These hours have more digits than `Ratio.parse` takes by default.
+  zeros = "0".repeat(6000)
+  expect pal.read_timecode("1{zeros}:00:00:00") fails TooLarge(e) and "{e.count}" == "90000{zeros}"
+  expect pal.read_timecode("1{zeros}:00:00:25") fails InvalidTimecode {}
 }
