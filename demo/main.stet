@@ -1,4 +1,5 @@
-// Cuts three clips of NTSC video together, and works out which 48 kHz samples go with each.
+// Cuts three clips of NTSC video together, and works out the timecode at which each starts, and
+// which 48 kHz samples go with it.
 
 import timebase { Clip, Rate, Ratio, TickClock, Track }
 
@@ -17,6 +18,10 @@ fn main() {
     (name, samples) = (segment.placed?.clip.name else "gap", segment.ticks)
     note = if samples.is_exact() { "exact" } else { "rounded" }
     Console.print("{name}: samples {samples.start.count}..{samples.end.count} ({note})")
+    if segment.placed is some(placed) {
+      Console.print("  It starts at {video.timecode(placed.span.start, drop_frame: true)}.")
+    }
+
     if track.at_tick(sound, samples.start.count) is some(first) {
       Console.print("  Its first sample goes with its frame {first.source_tick}.")
     }
