@@ -51,12 +51,5 @@ None.
 - The time before a track's first clip and after its last isn't a gap, even if it starts after zero.
 - A lookup on a track fails with `TooLarge` only if the source tick that it would give doesn't fit
   an Int. Playing out fails with the first edge that doesn't.
-- A timecode names the tick at or before an instant, with tick 0 as 00:00:00:00, and frame -n as a
-  minus sign and then frame n. Each field has two digits, but hours never wrap.
-- A clock has timecode if its rate is a whole number from 1 to 100, or 1000/1001 of one.
-- Drop-frame is given on request, with a semicolon before the frames. It skips the first 2 labels of
-  each minute but every tenth at 30000/1001, and the first 4 at 60000/1001. No other rate has it.
-- A refused timecode blames the clock first, then the text, and last a frame that doesn't fit an
-  Int. So only well-formed text is `TooLarge`, however many digits its hours have.
 - A semicolon anywhere in a text asks for drop-frame. So "00;00;01;00" is refused for its clock at
   25 a second, and for its text at 30000/1001.

@@ -7,7 +7,7 @@ Add it to a Stet project with `stet add PATH/TO/THIS/FOLDER local/timebase`.
 
 ```stet
 import local/timebase {
-  Clip, Inexact, Instant, Length, Rate, Ratio, Retiming, Span, TickClock, Track,
+  Clip, Inexact, Instant, InvalidTimecode, Length, Rate, Ratio, Retiming, Span, TickClock, Track,
 }
 
 const video = Rate(30_000, 1001)  // 30,000 ticks in 1,001 seconds
@@ -60,9 +60,18 @@ test "a track of clips" {
   expect (title.start.count, title.end.count) == (6406, 9610)
   expect track.at_tick(samples, 6406)?.source_tick == 0
 }
+
+test "timecode" {
+  camera = TickClock(video)
+  expect camera.timecode(Instant(1800, video)) == "00:01:00:00"
+  expect camera.timecode(Instant(1800, video), drop_frame: true) == "00:01:00;02"
+  expect camera.read_timecode("00:01:00;02").count(audio) == 2_882_880
+  expect camera.read_timecode("00:01:00;00") fails InvalidTimecode {}  // That label is skipped.
+}
 ```
 
-demo/main.stet is a whole program, which lays three clips on a track and finds the samples for each.
+demo/main.stet is a whole program, which lays three clips on a track and finds the samples and the
+starting timecode for each.
 
 ## What's in it
 | Type | What it is | Main calls |
@@ -71,7 +80,7 @@ demo/main.stet is a whole program, which lays three clips on a track and finds t
 | `Length` | A duration, which may be negative | `Length(count, rate)`, `compare`, `plus`, `minus`, `times`, `count`, `round`, `ticks`, `common_rate` |
 | `Instant` | A point in time, from a zero that you choose | `Instant(count, rate)`, `compare`, `is_before`, `plus`, `minus`, `since`, `count`, `round`, `common_rate` |
 | `Span` | From a start up to, but not including, an end | `Span(start, end)`, `from_counts`, `length`, `compare`, `contains`, `touches`, `overlap`, `joined`, `plus` |
-| `TickClock` | A rate, and the instant of its tick 0 | `TickClock(rate, origin)`, `instant`, `span`, `count`, `round`, `snap_nearest`, `snap_inward`, `snap_outward`, `next_tick`, `next_tick_with`, `shared_with` |
+| `TickClock` | A rate, and the instant of its tick 0 | `TickClock(rate, origin)`, `instant`, `span`, `count`, `round`, `snap_nearest`, `snap_inward`, `snap_outward`, `next_tick`, `next_tick_with`, `shared_with`, `timecode`, `read_timecode` |
 | `Retiming` | Any chain of offsets and speed changes, including reverse | `shift`, `at_speed`, `place`, `then`, `inverse`, `instant`, `length`, `span`, `clock` |
 | `Clip` | A span of a named source, at a speed | `Clip(name, clock, source, speed)`, `length` |
 | `Track` | Clips at exact instants, perhaps with gaps | `Track()`, `clips`, `append`, `overwrite`, `insert`, `cut`, `lift`, `remove`, `at`, `play_out`, `at_tick` |
@@ -129,6 +138,30 @@ Appending doesn't search, and a lookup is a binary search. On a track of 100,000
 to 2 µs. Other edits take longer the more clips come after them: at the start of that track, a cut
 or an overwrite takes 1 to 4 ms, and an insert or a remove 25 ms. Clips at unrelated rates make the
 times after them longer, so appending 3,000 with a measured rate each takes 0.7 s.
+
+## Timecode
+`clock.timecode(instant)` names the frame in which an instant falls, and `clock.read_timecode(text)`
+gives the instant at which that frame starts. A frame is one tick, and lasts until the next.
+
+- **A clock has timecode** if its rate is a whole number from 1 to 100, or 1000/1001 of one. That
+  whole number is how many frames a timecode second has, so 30 at 30000/1001.
+- **Tick 0 is 00:00:00:00,** as hours, minutes, seconds and frames. To start at 10:00:00:00, give
+  the clock an origin of -36,000 s. Each field has two digits, except that hours never wrap, and
+  take more from 100 on. Frame -n is a minus sign and then the timecode of frame n.
+- **`drop_frame: true`** skips labels, and never frames, and puts a semicolon before the frames. At
+  30000/1001 it skips 00 and 01 in the first second of each minute, except minutes 00, 10, 20, 30,
+  40 and 50. At 60000/1001 it skips 00 to 03. No other rate has it.
+- **Reading takes text with a semicolon as drop-frame.** It accepts only what could have been
+  written for that clock, so not a skipped label, "1:00:00:00" or "-00:00:00:00".
+
+| Failure | What's at fault, if nothing above it is |
+|-|-|
+| `NoTimecode` | The clock, whose rate has no timecode of that kind |
+| `InvalidTimecode` | The text, which isn't the timecode of any frame |
+| `TooLarge` | The frame's number, which doesn't fit an Int |
+
+Each call takes about 1 µs. Hours may have any number of digits, and it takes 0.1 s to find that a
+million are too large.
 
 ## What's proved
 These hold for all counts and rates, of any size. The claims are written in the school arithmetic of
