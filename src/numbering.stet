@@ -1,22 +1,38 @@
 // How timecode labels a clock's frames.
 
+import ../proofs/counting { Fields, Scheme, scheme_for }
+import ../proofs/fraction { integer }
+import ../proofs/timecode_text { timecode_of }
 import ./rate { Rate }
 import ./ratio { Ratio }
 import ./whole { Whole }
 
 type FramesPerSecond = Int where 1 <= it <= 100
+type TwoDigits = Int where 0 <= it <= 99
 
 // `skipped` is how many labels drop-frame leaves out at the start of each minute but every tenth.
 pub type Numbering { per_second: FramesPerSecond, skipped: Int }
   where skipped == 0 or (per_second == 30 and skipped == 2) or (per_second == 60 and skipped == 4)
 
+pub spec fn Numbering.value(self) -> Scheme {
+  Scheme { per_second: @per_second, skipped: @skipped }
+}
+
 // A frame's place within its hour.
-data Label { minutes: Int, seconds: Int, frames: Int }
+data Label { minutes: TwoDigits, seconds: TwoDigits, frames: TwoDigits }
+
+spec fn Label.at(self, hours: Int) -> Fields {
+  Fields { hours, minutes: @minutes, seconds: @seconds, frames: @frames }
+}
 
 // It's none if this rate has no timecode of that kind.
 pub fn Numbering.of_rate(rate: Rate, drop_frame: Bool) -> Numbering? {
+  claim scheme_for(rate.value(), drop_frame)
+    == if result is some(numbering) { some(numbering.value()) } else { none }
+
   // The denominator won't tell which rates are slowed, since 7000/1001 is kept as 1000/143.
   unslowed = rate.per_second.times(Ratio.from_int(1001)).over(Ratio.from_int(1000))
+  proof counting.unslowing(rate.value(), unslowed.value())
   if not drop_frame {
     per_second = try (whole_frames(rate.per_second) else whole_frames(unslowed))
     return Numbering { per_second, skipped: 0 }
@@ -44,15 +60,24 @@ fn Numbering.mark(self) -> u8 {
 }
 
 pub fn Numbering.write(self, frame: Int) -> Text {
+  claim result == timecode_of(@value(), frame)
+
   // Dividing comes first, since the lowest Int can't be negated.
   hours = (frame / @per_hour()).abs()
-  Label { minutes, seconds, frames } = @label_in_hour((frame % @per_hour()).abs())
+  label = @label_in_hour((frame % @per_hour()).abs())
+  proof @value().is_counted(label.at(hours))
+  prove @value().frame_of(label.at(hours)) == max(frame, -frame)
+
+  Label { minutes, seconds, frames } = label
   sign = if frame < 0 { "-" } else { "" }
   mark = Char(@mark())
   "{sign}{hours.zero_pad(2)}:{minutes.zero_pad(2)}:{seconds.zero_pad(2)}{mark}{frames.zero_pad(2)}"
 }
 
 fn Numbering.label_in_hour(self, frame: Int) -> Label {
+  proved require 0 <= frame < @per_hour()
+  claim @value().uses(result.at(0)) and @value().frame_of(result.at(0)) == frame
+
   (tens, rest) = (frame / @per_ten_minutes(), frame % @per_ten_minutes())
 
   // The first minute of the ten is longer than the others, by the labels that they skip.
@@ -94,7 +119,7 @@ fn Numbering.read_label(self, text: Str) -> Label? {
   }
 }
 
-fn two_digits(tens: u8, units: u8) -> Int? {
+fn two_digits(tens: u8, units: u8) -> TwoDigits? {
   10 * Int(try tens.to_digit(10)) + Int(try units.to_digit(10))
 }
 

@@ -19,10 +19,26 @@ pub InvalidTimecode is Shown {
   fn text(self) -> Text { "that isn't the timecode of any frame of this clock" }
 }
 
+pub spec fn TickClock.has_timecode(self, drop_frame: Bool) -> Bool {
+  scheme_for(@rate.value(), drop_frame) is not none
+}
+
+pub spec fn TickClock.is_timecode(self, text: [u8], frame: Int, drop_frame: Bool) -> Bool {
+  scheme_for(@rate.value(), drop_frame) is some(scheme) and text == timecode_of(scheme, frame)
+}
+
 // The timecode of the frame in which this instant falls, such as "01:00:05:12". A frame is one
 // tick, and lasts until the next. Drop-frame has a semicolon before the frames.
 pub fn TickClock.timecode(self, instant: Instant, drop_frame: Bool = false) -> Text
     fails NoTimecode | TooLarge {
+  spec frame = @tick_for(instant, :floor)
+
+  claim (fails NoTimecode) == not @has_timecode(drop_frame)
+  claim succeeds == (@has_timecode(drop_frame) and fits_int(frame))
+  claim if succeeds { @is_timecode(result, frame, drop_frame) }
+  claim if fails NoTimecode(e) { e == NoTimecode { rate: @rate, drop_frame } }
+  claim if fails TooLarge(e) { e.count.value() == frame }
+
   numbering = @numbering(drop_frame)
   numbering.write(to_count(round(@ticks(instant), :floor)))
 }
