@@ -15,6 +15,7 @@ import ./src/rounding { Rounding }
 import ./src/span { Span }
 import ./src/tick_clock { Snapped, TickClock }
 import ./src/track { Track, covering }
+import ./src/whole { fits_int }
 
 // Equal values are ==, however they were reached, and so each is one key in a Map.
 pub fn ratios_are_equal_by_value(a: Ratio, b: Ratio) -> Bool {
@@ -121,6 +122,12 @@ pub fn a_clip_has_a_speed_of_one(name: Text, clock: TickClock, source: Span) -> 
   claim if succeeds { result }
 
   Clip(name, clock, source).speed.compare(Ratio.from_int(1)) == 0
+}
+
+pub fn timecode_is_not_drop_frame_by_default(clock: TickClock, instant: Instant) -> Bool {
+  claim if succeeds { result }
+
+  clock.timecode(instant) == clock.timecode(instant, drop_frame: false)
 }
 
 // Converting the parts and adding them is the same as converting the total.
@@ -394,4 +401,46 @@ pub fn a_cut_changes_nothing_that_a_tick_shows(
     }
     else => false
   }
+}
+
+// That's so even if one is drop-frame and the other isn't.
+pub fn no_two_frames_share_a_timecode(
+  clock: TickClock,
+  a: Int,
+  b: Int,
+  a_drops: Bool,
+  b_drops: Bool,
+) -> Bool {
+  proved require clock.has_timecode(a_drops) and clock.has_timecode(b_drops)
+  claim succeeds and result
+
+  proof clock.position_is_undone(integer(a))
+  proof clock.position_is_undone(integer(b))
+  (first, second) =
+    (clock.timecode(clock.instant(a), a_drops), clock.timecode(clock.instant(b), b_drops))
+  proof clock.timecode_names_its_frame(first, a, a_drops)
+  proof clock.timecode_names_its_frame(second, b, b_drops)
+  (first == second) == (a == b and a_drops == b_drops)
+}
+
+pub fn a_timecode_reads_back_as_the_start_of_its_frame(
+  clock: TickClock,
+  instant: Instant,
+  drop_frame: Bool,
+) -> Bool {
+  proved require clock.has_timecode(drop_frame) and fits_int(clock.tick_for(instant, :floor))
+  claim succeeds and result
+
+  text = clock.timecode(instant, drop_frame)
+  frame = clock.round(instant, :floor).count
+  proof clock.timecode_names_its_frame(text, frame, drop_frame)
+  clock.read_timecode(text).compare(clock.instant(frame)) == 0
+}
+
+pub fn only_text_that_could_be_written_is_read(clock: TickClock, text: Str) -> Bool {
+  claim succeeds and result
+
+  start = clock.read_timecode(text) catch _ { return true }
+  proof if clock.frame_named(text) is some(frame) { clock.position_is_undone(integer(frame)) }
+  clock.timecode(start, drop_frame: text.has(';')) == text
 }

@@ -2,7 +2,7 @@
 
 import ../proofs/counting { Fields, Scheme, scheme_for }
 import ../proofs/fraction { integer }
-import ../proofs/timecode_text { timecode_of }
+import ../proofs/timecode_text { frame_in, hours_in, label_in, pair_in, timecode_of, unsigned_in }
 import ./rate { Rate }
 import ./ratio { Ratio }
 import ./whole { Whole }
@@ -90,27 +90,43 @@ fn Numbering.label_in_hour(self, frame: Int) -> Label {
   }
 }
 
+pub spec fn value_of(number: Whole?) -> Int? {
+  if number is some(n) { n.value() } else { none }
+}
+
 // The frame that has this timecode, however large it is. It's none for text that no frame has.
 pub fn Numbering.read(self, text: Str) -> Whole? {
+  claim frame_in(@value(), text) == value_of(result)
+
   unsigned = text.strip_prefix("-") else return @read_unsigned(text)
   frame = try @read_unsigned(unsigned)
   if frame.sign() == 0 { none } else { frame.negated() }
 }
 
 fn Numbering.read_unsigned(self, text: Str) -> Whole? {
+  claim unsigned_in(@value(), text) == value_of(result)
+
   (before, after) = text.cut(':')
-  in_hour = try @frame_in_hour(try @read_label(try after))
+  label = try @read_label(try after)
+  in_hour = try @frame_in_hour(label)
   hours = try read_hours(before)
+
+  // Every hour has the same number of frames.
+  prove @value().frame_of(label.at(hours.value())) == hours.value() * @per_hour() + in_hour
   hours.times(Whole(@per_hour())).plus(Whole(in_hour))
 }
 
 // Two digits, or more with no leading zero.
 fn read_hours(text: Str) -> Whole? {
+  claim hours_in(text) == value_of(result)
+
   if text.size < 2 or not text[0].is_digit() or (text.size > 2 and text[0] == '0') { return none }
   Whole.parse(text, max_digits: text.size)
 }
 
 fn Numbering.read_label(self, text: Str) -> Label? {
+  claim label_in(@value(), text) == if result is some(label) { some(label.at(0)) } else { none }
+
   if text.size != 8 or text[2] != ':' or text[5] != @mark() { return none }
   Label {
     minutes: try two_digits(text[0], text[1]),
@@ -120,11 +136,16 @@ fn Numbering.read_label(self, text: Str) -> Label? {
 }
 
 fn two_digits(tens: u8, units: u8) -> TwoDigits? {
+  claim result == pair_in(tens, units)
+
   10 * Int(try tens.to_digit(10)) + Int(try units.to_digit(10))
 }
 
 // It's none if a field is too large, or the label is skipped.
 fn Numbering.frame_in_hour(self, label: Label) -> Int? {
+  claim (result is not none) == @value().uses(label.at(0))
+  claim if result is some(frame) { frame == @value().frame_of(label.at(0)) }
+
   if label.minutes >= 60 or label.seconds >= 60 or label.frames >= @per_second { return none }
   (tens, units) = (label.minutes / 10, label.minutes % 10)
   in_minute = label.seconds * @per_second + label.frames

@@ -3,7 +3,7 @@ part shared_ticks, snapping, timecode
 import ../proofs/algebra
 import ../proofs/counting { scheme_for }
 import ../proofs/fraction { Fraction, integer, quotient }
-import ../proofs/timecode_text { timecode_of }
+import ../proofs/timecode_text { frame_in, timecode_of }
 import ../proofs/unreduced { agree, raw }
 import ./congruence { cycle_is, first_whole, is_in_cycle }
 import ./instant { Instant }

@@ -27,6 +27,22 @@ pub spec fn TickClock.is_timecode(self, text: [u8], frame: Int, drop_frame: Bool
   scheme_for(@rate.value(), drop_frame) is some(scheme) and text == timecode_of(scheme, frame)
 }
 
+// The frame that has this timecode, of either kind, if any does.
+pub spec fn TickClock.frame_named(self, text: [u8]) -> Int? {
+  claim if result is some(frame) { @is_timecode(text, frame, text.has(';')) }
+
+  frame_in(try scheme_for(@rate.value(), text.has(';')), text)
+}
+
+pub proof fn TickClock.timecode_names_its_frame(self, text: [u8], frame: Int, drop_frame: Bool) {
+  require @is_timecode(text, frame, drop_frame)
+  claim @frame_named(text) == frame and text.has(';') == drop_frame
+
+  if scheme_for(@rate.value(), drop_frame) is some(scheme) {
+    timecode_text.reads_back(scheme, frame)
+  }
+}
+
 // The timecode of the frame in which this instant falls, such as "01:00:05:12". A frame is one
 // tick, and lasts until the next. Drop-frame has a semicolon before the frames.
 pub fn TickClock.timecode(self, instant: Instant, drop_frame: Bool = false) -> Text
@@ -47,6 +63,16 @@ pub fn TickClock.timecode(self, instant: Instant, drop_frame: Bool = false) -> T
 // only text that could have been written for this clock is accepted.
 pub fn TickClock.read_timecode(self, text: Str) -> Instant
     fails NoTimecode | InvalidTimecode | TooLarge {
+  spec drop_frame = text.has(';')
+  spec named = @frame_named(text)
+
+  claim (fails NoTimecode) == not @has_timecode(drop_frame)
+  claim (fails InvalidTimecode) == (@has_timecode(drop_frame) and named is none)
+  claim succeeds == (named is some(number) and fits_int(number))
+  claim if succeeds { named is some(number) and result.value() == @time_of(number) }
+  claim if fails NoTimecode(e) { e == NoTimecode { rate: @rate, drop_frame } }
+  claim if fails TooLarge(e) { named == e.count.value() }
+
   frame = @numbering(drop_frame: text.has(';')).read(text) else fail InvalidTimecode {}
   @instant(to_count(frame))
 }
