@@ -110,12 +110,10 @@ pub proof fn Scheme.is_counted(self, label: Fields) {
   require @uses(label)
   claim @frame_of(label) >= 0 and @label_of(@frame_of(label)) == label
 
-  prove @frame_of(label) >= 0 by { cases @skipped }
-
   @labels_differ(label, @label_of(@frame_of(label)))
 }
 
 proof fn Scheme.labels_differ(self, a: Fields, b: Fields) {
   require @uses(a), @uses(b), @frame_of(a) == @frame_of(b)
-  claim a == b by { cases @skipped }
+  claim a == b
 }

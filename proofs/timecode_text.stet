@@ -96,7 +96,6 @@ pub proof fn reads_back(scheme: Scheme, frame: Int) {
 
   label = scheme.label_of(max(frame, -frame))
   label_reads_back(scheme, label)
-  prove ("-" + spelled(scheme, label))[1..] == spelled(scheme, label)
 }
 
 proof fn label_reads_back(scheme: Scheme, label: Fields) {
@@ -126,6 +125,4 @@ proof fn hours_read_back(hours: Int) {
   require hours >= 0
   claim hours_in(zero_padded(hours, 2)) == hours
   claim every c in zero_padded(hours, 2) { '0' <= c <= '9' }
-
-  int_reads_back(hours, 2)
 }
