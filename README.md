@@ -204,6 +204,16 @@ And of tracks:
   nothing. No lookup gives a source tick that's wholly outside the part that the clip uses.
 - A cut never changes the source tick that any tick shows, or its error.
 
+And of timecode, whose labels proofs/counting.stet defines by counting up from 00:00:00:00:
+- `timecode` gives the right text for the frame in which the instant falls, on both sides of the
+  origin. It's drop-frame only on request. It refuses a clock just when its rate has no timecode of
+  that kind, and otherwise fails just when the frame doesn't fit an Int.
+- No two frames of a clock share a timecode, even if just one is drop-frame, and each timecode
+  reads back as the start of its frame.
+- `read_timecode` accepts only text that `timecode` writes for that clock. It blames the clock just
+  when that lacks the text's kind of timecode, and otherwise the text just when no frame has it.
+  In both calls, `TooLarge` holds the true frame.
+
 The proofs rely on the claims of std, including its Maps, and of Stet's `big` package. They cover
 the calls that return, so not one that runs out of memory, and they say nothing about speed. A snap
 that fails with `TooLarge` has no result, so the laws about snapped spans don't speak of it.
@@ -220,5 +230,6 @@ that fails with `TooLarge` has no result, so the laws about snapped spans don't 
   example above, the demo and tests/ there, and proves the package's claims again.
 
 timebase.tests also compares the package with a plain model that counts in whole numbers, which
-would catch a mistake in the claims' own arithmetic, and tests/track_model.tests does the same for
-tracks. `stet prove --thorough` and then `stet test --thorough --scripts` check everything.
+would catch a mistake in the claims' own arithmetic, and tests/track_model.tests and
+tests/timecode_model.tests do the same for tracks and timecode. `stet prove --thorough` and then
+`stet test --thorough --scripts` check everything.
