@@ -226,10 +226,11 @@ that fails with `TooLarge` has no result, so the laws about snapped spans don't 
 - Which edge `play_out` names when it fails.
 - That a track of 100,000 clips is quick, which test/loggers_year.stet times.
 - How the other types print, and the failures' messages, including the limit that JSON's gives.
-- That the package works inside another project. test/importer.sh adds it to a new one, runs the
-  example above, the demo and tests/ there, and proves the package's claims again.
+- That the package works inside another project. test/importer.sh adds it to a new one, and runs the
+  example above, the demo and tests/ there. slow/importer_proofs.sh proves the package's claims
+  again in one.
 
 timebase.tests also compares the package with a plain model that counts in whole numbers, which
 would catch a mistake in the claims' own arithmetic, and tests/track_model.tests and
 tests/timecode_model.tests do the same for tracks and timecode. `stet prove --thorough` and then
-`stet test --thorough --scripts` check everything.
+`stet test --thorough --scripts` check everything but slow/, which you run by hand.

@@ -33,6 +33,3 @@ pub fn ends_by(span: Span, deadline: Instant) -> Bool {
 }
 STET
 stet prove src/deadline.stet
-
-# proofs/found isn't copied, so a claim that needs a saved proof would be lost to an importer.
-stet prove deps
