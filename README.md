@@ -176,13 +176,14 @@ proofs/fraction.stet, and the laws about several calls are in proved.stet.
 - Spans that touched still touch after `snap_nearest`. If a span is cut in two, each of its ticks
   goes to exactly one half. Both hold if the spans are retimed first, at any speed or in reverse.
 - `snap_inward` never reaches outside the span, and `snap_outward` always covers it. `snap_inward`
-  is none just when the span reaches no tick, and otherwise runs from the first to the last it does.
+  runs from the first tick in the span to the last, counting any at its edges, and is none just when
+  there's no such tick.
 - A common rate counts both operands exactly, and no slower rate does.
 - Composed retimings move every instant, length, span and clock as they would one after the other,
   and `inverse` moves an instant or a span back. A retimed tick is a tick of the retimed clock.
 - `place` plays `from` at `to`, and everything else at the given speed from there. A clip that's
   placed to start where another ends still touches it after `snap_nearest`.
-- Both clocks tick at the instant that `next_tick_with` gives, and at no earlier one since `after`.
+- `next_tick_with` gives the first instant, strictly later than `after`, at which both clocks tick.
   It's none only if they never tick together. The clock from `shared_with` ticks just when both do,
   and its origin is the first such tick at or after the first clock's origin.
 - By default, a rate is per second, a clock starts at zero, and `place` and a clip have speed 1.
@@ -196,8 +197,9 @@ And of tracks:
 - Each edit leaves the right name, clock, speed and source instant playing, both at and just before
   every instant. What it doesn't clear plays as it did, moved by exactly the time that was inserted
   or removed before it. A cut adds one clip if it's inside one, and otherwise changes nothing.
-- `at` and `at_tick` give the clip and source tick that are playing, with the true source instant or
-  error, and none just when no clip is. They fail just when that source tick doesn't fit an Int.
+- `at` gives the clip, source tick and source instant that are playing at an instant. `at_tick`
+  gives the clip and source tick just before a tick's middle, with the true error. Each is none just
+  when no clip is playing then, and fails just when the source tick doesn't fit an Int.
 - `play_out` lists each clip and each gap in order, with the nearest ticks and the true errors. It
   fails just when one of those ticks doesn't fit an Int.
 - Every tick in a clip's snapped span shows that clip, no other tick does, and a gap's ticks show
@@ -211,12 +213,14 @@ And of timecode, whose labels proofs/counting.stet defines by counting up from 0
 - No two frames of a clock share a timecode, even if just one is drop-frame, and each timecode
   reads back as the start of its frame.
 - `read_timecode` accepts only text that `timecode` writes for that clock. It blames the clock just
-  when that lacks the text's kind of timecode, and otherwise the text just when no frame has it.
-  In both calls, `TooLarge` holds the true frame.
+  when its rate has no timecode of the text's kind. Otherwise it blames the text just when that
+  isn't any frame's timecode.
+- In both calls, `TooLarge` holds the frame's true number.
 
 The proofs rely on the claims of std, including its Maps, and of Stet's `big` package. They cover
-the calls that return, so not one that runs out of memory, and they say nothing about speed. A snap
-that fails with `TooLarge` has no result, so the laws about snapped spans don't speak of it.
+the calls that return, so not one that runs out of memory, and they say nothing about speed. A call
+that fails with `TooLarge` has no result, so the rules about snapped spans, what a tick shows and
+reading a timecode back cover just the ticks that fit an Int.
 
 ## What's only tested
 - A Ratio's trip through JSON. Its text and the reader of that text are proved, but not the two
@@ -224,7 +228,8 @@ that fails with `TooLarge` has no result, so the laws about snapped spans don't 
 - That lift, remove, overwrite and insert split clips only where they have to, and that pieces never
   rejoin. What plays after them is proved, but not how it's divided into clips.
 - Which edge `play_out` names when it fails.
-- That a track of 100,000 clips is quick, which test/loggers_year.stet times.
+- That appending, `play_out` and `at_tick` are quick on 100,000 clips at one rate, which
+  test/loggers_year.stet times. It doesn't time the other edits, or clips at many unrelated rates.
 - How the other types print, and the failures' messages, including the limit that JSON's gives.
 - That the package works inside another project. test/importer.sh adds it to a new one, and runs the
   example above, the demo and tests/ there. slow/importer_proofs.sh proves the package's claims
