@@ -70,6 +70,10 @@ test "a frame lasts until the next, on both sides of the origin" {
   expect pal.timecode(pal.instant(-1).minus(sample)) == "-00:00:00:02"
 }
 
+test "an instant between frames doesn't get the same answer as its frame's start" {
+  expect pal.timecode(Instant(103, Rate(100))) != pal.timecode(Instant(1, Rate(1)))
+}
+
 test "timecode counts from the clock's origin" {
   tape = TickClock(Rate(25), origin: Instant(-36_000, Rate(1)))
   expect tape.timecode(Instant.zero()) == "10:00:00:00"
