@@ -437,6 +437,13 @@ pub fn a_timecode_reads_back_as_the_start_of_its_frame(
   clock.read_timecode(text).compare(clock.instant(frame)) == 0
 }
 
+// Whatever a timecode rounds away is still in its answer.
+pub fn a_timecode_hides_nothing(clock: TickClock, a: Instant, b: Instant, drop_frame: Bool) -> Bool {
+  claim if succeeds { result }
+
+  clock.timecode(a, drop_frame) != clock.timecode(b, drop_frame) or a.compare(b) == 0
+}
+
 pub fn only_text_that_could_be_written_is_read(clock: TickClock, text: Str) -> Bool {
   claim succeeds and result
 
