@@ -23,6 +23,8 @@ None.
     tick shows, or its error.
 12. No two frames of a clock share a timecode, and each timecode reads back as the start of its
     frame. Reading accepts no other text.
+13. A timecode is called exact just when the instant is the start of its frame, and the instant plus
+    its error is what it reads back as. No call gives a timecode without that error.
 
 ## Other rules
 - There's a common rate for rates, `Rate.common`, and one for values, `common_rate`. One second of

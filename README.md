@@ -63,15 +63,20 @@ test "a track of clips" {
 
 test "timecode" {
   camera = TickClock(video)
-  expect camera.timecode(Instant(1800, video)) == "00:01:00:00"
-  expect camera.timecode(Instant(1800, video), drop_frame: true) == "00:01:00;02"
+  expect camera.timecode(Instant(1800, video)).text == "00:01:00:00"
+  expect camera.timecode(Instant(1800, video), drop_frame: true).text == "00:01:00;02"
   expect camera.read_timecode("00:01:00;02").count(audio) == 2_882_880
   expect camera.read_timecode("00:01:00;00") fails InvalidTimecode {}  // That label is skipped.
+
+  // No frame starts at 60 s, so this names the one that started just before.
+  minute = camera.timecode(Instant(60, Rate(1)))
+  expect minute.text == "00:00:59:28" and not minute.is_exact()
+  expect minute.error.seconds == Ratio(-101, 15_000)
 }
 ```
 
 demo/main.stet is a whole program, which lays three clips on a track and finds the samples and the
-starting timecode for each.
+starting timecode for each, and says which of those were rounded.
 
 ## What's in it
 | Type | What it is | Main calls |
@@ -87,8 +92,9 @@ starting timecode for each.
 | `Ratio` | A fraction of any size | `Ratio(numerator, denominator)`, `parse`, `compare`, `plus`, `minus`, `times`, `divided_by` |
 
 - **A time doesn't remember its rate.** Equal times are `==`, and are the same key in a Map.
-- **`count` is exact, or fails** with `Inexact`. `round` and the snaps carry on, and return each
-  error beside its count. `:nearest` sends a time that's exactly halfway to the later tick.
+- **`count` is exact, or fails** with `Inexact`. `round`, the snaps and `timecode` carry on, and
+  return each error beside its answer. `:nearest` sends a time that's exactly halfway to the later
+  tick.
 - **Add first and round last.** Rounded lengths drift if you add them up. To share ticks out among
   clips, snap their spans.
 - **In reverse, retime a frame's span and not its instant.** A frame's start becomes its end, so
@@ -143,6 +149,8 @@ times after them longer, so appending 3,000 with a measured rate each takes 0.7 
 `clock.timecode(instant)` names the frame in which an instant falls, and `clock.read_timecode(text)`
 gives the instant at which that frame starts. A frame is one tick, and lasts until the next.
 
+- **A `Timecode` has its `text` and its `error`,** which is the start of the frame less the instant,
+  so it's zero or negative. `is_exact()` is true just when the instant is the start of its frame.
 - **A clock has timecode** if its rate is a whole number from 1 to 100, or 1000/1001 of one. That
   whole number is how many frames a timecode second has, so 30 at 30000/1001.
 - **Tick 0 is 00:00:00:00,** as hours, minutes, seconds and frames. To start at 10:00:00:00, give
@@ -210,6 +218,8 @@ And of timecode, whose labels proofs/counting.stet defines by counting up from 0
 - `timecode` gives the right text for the frame in which the instant falls, on both sides of the
   origin. It's drop-frame only on request. It refuses a clock just when its rate has no timecode of
   that kind, and otherwise fails just when the frame doesn't fit an Int.
+- A timecode is called exact just when the instant is the start of its frame, and the instant plus
+  its error is what it reads back as. So no two instants get the same text and error.
 - No two frames of a clock share a timecode, even if just one is drop-frame, and each timecode
   reads back as the start of its frame.
 - `read_timecode` accepts only text that `timecode` writes for that clock. It blames the clock just

@@ -417,7 +417,7 @@ pub fn no_two_frames_share_a_timecode(
   proof clock.position_is_undone(integer(a))
   proof clock.position_is_undone(integer(b))
   (first, second) =
-    (clock.timecode(clock.instant(a), a_drops), clock.timecode(clock.instant(b), b_drops))
+    (clock.timecode(clock.instant(a), a_drops).text, clock.timecode(clock.instant(b), b_drops).text)
   proof clock.timecode_names_its_frame(first, a, a_drops)
   proof clock.timecode_names_its_frame(second, b, b_drops)
   (first == second) == (a == b and a_drops == b_drops)
@@ -431,17 +431,49 @@ pub fn a_timecode_reads_back_as_the_start_of_its_frame(
   proved require clock.has_timecode(drop_frame) and fits_int(clock.tick_for(instant, :floor))
   claim succeeds and result
 
-  text = clock.timecode(instant, drop_frame)
+  text = clock.timecode(instant, drop_frame).text
   frame = clock.round(instant, :floor).count
   proof clock.timecode_names_its_frame(text, frame, drop_frame)
   clock.read_timecode(text).compare(clock.instant(frame)) == 0
 }
 
+pub fn a_timecode_says_how_far_it_moved(
+  clock: TickClock,
+  instant: Instant,
+  drop_frame: Bool,
+) -> Bool {
+  proved require clock.has_timecode(drop_frame) and fits_int(clock.tick_for(instant, :floor))
+  claim succeeds and result
+
+  timecode = clock.timecode(instant, drop_frame)
+  proof clock.timecode_names_its_frame(timecode.text, clock.tick_for(instant, :floor), drop_frame)
+  start = clock.read_timecode(timecode.text)
+  proof algebra.difference_has_the_order(start.value(), instant.value())
+  proof algebra.adding_a_difference(instant.value(), start.value())
+  timecode.is_exact() == (start.compare(instant) == 0)
+    and instant.plus(timecode.error).compare(start) == 0
+}
+
 // Whatever a timecode rounds away is still in its answer.
-pub fn a_timecode_hides_nothing(clock: TickClock, a: Instant, b: Instant, drop_frame: Bool) -> Bool {
+pub fn a_timecode_hides_nothing(
+  clock: TickClock,
+  a: Instant,
+  b: Instant,
+  drop_frame: Bool,
+) -> Bool {
   claim if succeeds { result }
 
-  clock.timecode(a, drop_frame) != clock.timecode(b, drop_frame) or a.compare(b) == 0
+  (first, second) = (clock.timecode(a, drop_frame), clock.timecode(b, drop_frame))
+  proof {
+    (frame, other_frame) = (clock.tick_for(a, :floor), clock.tick_for(b, :floor))
+    clock.timecode_names_its_frame(first.text, frame, drop_frame)
+    clock.timecode_names_its_frame(second.text, other_frame, drop_frame)
+    ratio_equality(first.error.seconds, second.error.seconds)
+    algebra.subtracting_twice(clock.time_of(frame), a.value())
+    algebra.subtracting_twice(clock.time_of(frame), b.value())
+  }
+
+  first != second or a.compare(b) == 0
 }
 
 pub fn only_text_that_could_be_written_is_read(clock: TickClock, text: Str) -> Bool {
@@ -449,5 +481,5 @@ pub fn only_text_that_could_be_written_is_read(clock: TickClock, text: Str) -> B
 
   start = clock.read_timecode(text) catch _ { return true }
   proof if clock.frame_named(text) is some(frame) { clock.position_is_undone(integer(frame)) }
-  clock.timecode(start, drop_frame: text.has(';')) == text
+  clock.timecode(start, drop_frame: text.has(';')).text == text
 }

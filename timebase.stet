@@ -42,6 +42,7 @@ pub type Segment = track.Segment
 pub type Rounding = rounding.Rounding
 pub type Rounded = length.Rounded
 pub type Snapped = tick_clock.Snapped
+pub type Timecode = tick_clock.Timecode
 
 // Why a count can't be given.
 pub type Inexact = rounding.Inexact

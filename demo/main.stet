@@ -11,15 +11,17 @@ const sound = TickClock(audio)
 fn main() {
   var track = Track()
   track.append(Clip("arrival", video, video.span(100, 151)))
-  track.append(Clip("slow motion", video, video.span(400, 423), speed: Ratio(1, 3)))
-  track.append(Clip("rewind", video, video.span(0, 100), speed: Ratio(-4, 1)))
+  track.append(Clip("slow motion", video, video.span(400, 423), speed: Ratio(2, 5)))
+  track.append(Clip("rewind", video, video.span(0, 146), speed: Ratio(-4, 1)))
 
   for segment in track.play_out(sound) {
     (name, samples) = (segment.placed?.clip.name else "gap", segment.ticks)
     note = if samples.is_exact() { "exact" } else { "rounded" }
     Console.print("{name}: samples {samples.start.count}..{samples.end.count} ({note})")
     if segment.placed is some(placed) {
-      Console.print("  It starts at {video.timecode(placed.span.start, drop_frame: true)}.")
+      start = video.timecode(placed.span.start, drop_frame: true)
+      accuracy = if start.is_exact() { "exact" } else { "rounded by {start.error}" }
+      Console.print("  It starts at {start.text} ({accuracy}).")
     }
 
     if track.at_tick(sound, samples.start.count) is some(first) {

@@ -6,14 +6,14 @@ test "each clip's samples start where the last one's ended" {
   expect code == 0
   expect stdout.out.utf8_lossy().lines() == [
     "arrival: samples 0..81682 (rounded)",
-    "  It starts at 00:00:00;00.",
+    "  It starts at 00:00:00;00 (exact).",
     "  Its first sample goes with its frame 100.",
-    "slow motion: samples 81682..192192 (rounded)",
-    "  It starts at 00:00:01;21.",
+    "slow motion: samples 81682..173774 (rounded)",
+    "  It starts at 00:00:01;21 (exact).",
     "  Its first sample goes with its frame 400.",
-    "rewind: samples 192192..232232 (exact)",
-    "  It starts at 00:00:04;00.",
-    "  Its first sample goes with its frame 99.",
+    "rewind: samples 173774..232232 (rounded)",
+    "  It starts at 00:00:03;18 (rounded by -1001/60000s).",
+    "  Its first sample goes with its frame 145.",
     "The cut lasts 145 frames, or 29029/6000s.",
     "Frames and samples are both whole at 240000 ticks a second.",
     "They next line up at frame 150, sample 240240.",

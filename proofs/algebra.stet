@@ -159,3 +159,9 @@ pub proof fn subtracting_twice(a: Fraction, b: Fraction) {
 
   agree(raw(a).minus(raw(a).minus(raw(b))), raw(b))
 }
+
+pub proof fn adding_a_difference(a: Fraction, b: Fraction) {
+  claim a.plus(b.minus(a)) == b
+
+  agree(raw(a).plus(raw(b).minus(raw(a))), raw(b))
+}

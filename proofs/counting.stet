@@ -28,7 +28,7 @@ pub spec fn is_slowed(rate: Fraction, whole: Int) -> Bool {
 }
 
 pub proof fn unslowing(rate: Fraction, unslowed: Fraction) {
-  require unslowed == rate.times(integer(1001)).over(integer(1000))
+  require unslowed == rate.times(quotient(1001, 1000))
   claim if unslowed.is_integer() {
     is_slowed(rate, unslowed.top) and unslowed.top == 1001 * rate.top / (1000 * rate.bottom)
   }

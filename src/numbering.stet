@@ -31,7 +31,7 @@ pub fn Numbering.of_rate(rate: Rate, drop_frame: Bool) -> Numbering? {
     == if result is some(numbering) { some(numbering.value()) } else { none }
 
   // The denominator won't tell which rates are slowed, since 7000/1001 is kept as 1000/143.
-  unslowed = rate.per_second.times(Ratio.from_int(1001)).over(Ratio.from_int(1000))
+  unslowed = rate.per_second.times(speedup)
   proof counting.unslowing(rate.value(), unslowed.value())
   if not drop_frame {
     per_second = try (whole_frames(rate.per_second) else whole_frames(unslowed))
@@ -44,6 +44,8 @@ pub fn Numbering.of_rate(rate: Rate, drop_frame: Bool) -> Numbering? {
     else => none
   }
 }
+
+const speedup = Ratio(1001, 1000)
 
 fn whole_frames(rate: Ratio) -> FramesPerSecond? {
   if rate.bottom.to_int() == 1 { FramesPerSecond.of(try rate.top.to_int()) } else { none }

@@ -113,7 +113,7 @@ fn cancel(top: Whole, bottom: Whole) -> Canceled {
   claim result.factor.value() > 0 and result.bottom.value() > 0
   claim divisors.gcd(result.top.value(), result.bottom.value()) == 1
 
-  factor = top.gcd(bottom)
+  factor = if bottom.to_int() == 1 { Whole(1) } else { top.gcd(bottom) }
   if factor.to_int() == 1 {
     return Canceled { top: copy top, bottom: copy bottom, factor }
   }

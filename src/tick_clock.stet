@@ -122,6 +122,15 @@ pub proof fn TickClock.position_is_undone(self, x: Fraction) {
   algebra.adding_is_undone(x, @origin.value())
 }
 
+proof fn TickClock.time_between(self, a: Fraction, b: Fraction) {
+  claim @time_at(a).minus(@time_at(b)) == a.minus(b).over(@rate.value())
+
+  (rate, origin) = (raw(@rate.value()), raw(@origin.value()))
+  (x, y) = (raw(a.over(@rate.value())), raw(b.over(@rate.value())))
+  agree(x.plus(origin).minus(y.plus(origin)), x.minus(y))
+  agree(raw(a).over(rate).minus(raw(b).over(rate)), raw(a).minus(raw(b)).over(rate))
+}
+
 internal proof fn TickClock.keeps_order(self, a: Fraction, b: Fraction) {
   claim @time_at(a).order(@time_at(b)) == a.order(b)
 

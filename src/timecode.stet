@@ -43,20 +43,42 @@ pub proof fn TickClock.timecode_names_its_frame(self, text: [u8], frame: Int, dr
   }
 }
 
-// The timecode of the frame in which this instant falls, such as "01:00:05:12". A frame is one
-// tick, and lasts until the next. Drop-frame has a semicolon before the frames.
-pub fn TickClock.timecode(self, instant: Instant, drop_frame: Bool = false) -> Text
+// A frame's timecode, such as "01:00:05:12", and how far an instant moved to get it. The error is
+// the start of the frame minus the instant, so it's never positive. This isn't `Shown` as its text,
+// since printing it would then hide the error.
+pub data Timecode { text: Text, error: Length }
+
+pub fn Timecode.is_exact(self) -> Bool {
+  claim result == (@error.value() == integer(0))
+
+  @error.seconds.sign() == 0
+}
+
+// The timecode of the frame in which this instant falls. A frame is one tick, and lasts until the
+// next. Drop-frame has a semicolon before the frames.
+pub fn TickClock.timecode(self, instant: Instant, drop_frame: Bool = false) -> Timecode
     fails NoTimecode | TooLarge {
   spec frame = @tick_for(instant, :floor)
 
   claim (fails NoTimecode) == not @has_timecode(drop_frame)
   claim succeeds == (@has_timecode(drop_frame) and fits_int(frame))
-  claim if succeeds { @is_timecode(result, frame, drop_frame) }
+  claim if succeeds { @is_timecode(result.text, frame, drop_frame) }
+  claim if succeeds {
+    result.error.value() == @time_of(frame).minus(instant.value())
+  }
+
   claim if fails NoTimecode(e) { e == NoTimecode { rate: @rate, drop_frame } }
   claim if fails TooLarge(e) { e.count.value() == frame }
 
   numbering = @numbering(drop_frame)
-  numbering.write(to_count(round(@ticks(instant), :floor)))
+  ticks = @ticks(instant)
+  count = to_count(round(ticks, :floor))
+
+  // `@round` gives the same error, but takes longer to work it out from the two instants.
+  proof @position_is_undone(instant.value())
+  proof @time_between(integer(count), ticks.value())
+  error = Length.from_ticks(Ratio.from_int(count).minus(ticks), @rate)
+  Timecode { text: numbering.write(count), error }
 }
 
 // When the frame that has this timecode starts. Text with a semicolon is taken as drop-frame, and

@@ -1,6 +1,8 @@
 // Worked examples of timecode, through the public calls.
 
-import timebase { Instant, InvalidTimecode, Length, NoTimecode, Rate, Ratio, TickClock, TooLarge }
+import timebase {
+  Instant, InvalidTimecode, Length, NoTimecode, Rate, Ratio, TickClock, Timecode, TooLarge,
+}
 
 const pal = TickClock(Rate(25))
 const film = TickClock(Rate(24_000, 1001))
@@ -9,7 +11,8 @@ const fast_ntsc = TickClock(Rate(60_000, 1001))
 const audio = Rate(48_000)
 
 fn expect_timecode(clock: TickClock, frame: Int, text: Str) {
-  expect clock.timecode(clock.instant(frame), drop_frame: text.has(';')) == text
+  expect clock.timecode(clock.instant(frame), drop_frame: text.has(';'))
+    == Timecode { text, error: Length.zero() }
   expect clock.read_timecode(text) == clock.instant(frame)
 }
 
@@ -59,25 +62,48 @@ test "drop-frame skips four labels at 60,000 in 1,001 seconds" {
 }
 
 test "drop-frame is only given on request" {
-  expect ntsc.timecode(ntsc.instant(1800)) == "00:01:00:00"
+  expect ntsc.timecode(ntsc.instant(1800)).text == "00:01:00:00"
 }
 
 test "a frame lasts until the next, on both sides of the origin" {
   sample = Length(1, audio)
-  expect pal.timecode(pal.instant(1).minus(sample)) == "00:00:00:00"
-  expect pal.timecode(pal.instant(1).plus(sample)) == "00:00:00:01"
-  expect pal.timecode(pal.instant(0).minus(sample)) == "-00:00:00:01"
-  expect pal.timecode(pal.instant(-1).minus(sample)) == "-00:00:00:02"
+  expect pal.timecode(pal.instant(1).minus(sample)).text == "00:00:00:00"
+  expect pal.timecode(pal.instant(1).plus(sample)).text == "00:00:00:01"
+  expect pal.timecode(pal.instant(0).minus(sample)).text == "-00:00:00:01"
+  expect pal.timecode(pal.instant(-1).minus(sample)).text == "-00:00:00:02"
 }
 
 test "an instant between frames doesn't get the same answer as its frame's start" {
   expect pal.timecode(Instant(103, Rate(100))) != pal.timecode(Instant(1, Rate(1)))
 }
 
+fn seconds(top: Int, bottom: Int = 1) -> Instant { Instant(top, Rate(bottom)) }
+
+fn described(timecode: Timecode) -> Text {
+  "{timecode.text} {if timecode.is_exact() { "exact" } else { "inexact" }} {timecode.error}"
+}
+
+test "a timecode says whether it's exact, and gives its frame's start less the instant" {
+  expect described(pal.timecode(seconds(1))) == "00:00:01:00 exact 0s"
+  expect described(pal.timecode(seconds(-1, 25))) == "-00:00:00:01 exact 0s"
+  expect described(pal.timecode(seconds(103, 100))) == "00:00:01:00 inexact -3/100s"
+  expect described(pal.timecode(seconds(-1, 100))) == "-00:00:00:01 inexact -3/100s"
+
+  tape = TickClock(Rate(25), origin: seconds(-36_000))
+  expect described(tape.timecode(seconds(1, 48_000))) == "10:00:00:00 inexact -1/48000s"
+}
+
+test "drop-frame changes the label, and not the error" {
+  expect described(ntsc.timecode(seconds(60), drop_frame: true))
+    == "00:00:59;28 inexact -101/15000s"
+  expect described(ntsc.timecode(seconds(60))) == "00:00:59:28 inexact -101/15000s"
+  expect described(ntsc.timecode(seconds(3003, 50), drop_frame: true)) == "00:01:00;02 exact 0s"
+}
+
 test "timecode counts from the clock's origin" {
   tape = TickClock(Rate(25), origin: Instant(-36_000, Rate(1)))
-  expect tape.timecode(Instant.zero()) == "10:00:00:00"
-  expect tape.timecode(Instant(96_000, audio)) == "10:00:02:00"
+  expect tape.timecode(Instant.zero()).text == "10:00:00:00"
+  expect tape.timecode(Instant(96_000, audio)).text == "10:00:02:00"
   expect tape.read_timecode("10:00:00:00") == Instant.zero()
   expect tape.read_timecode("10:00:02:00") == Instant(96_000, audio)
 }

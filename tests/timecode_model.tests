@@ -41,7 +41,7 @@ test "each label is the next frame's or is skipped, until past the first hour" {
 
       // Every label is counted, and those on each side of a minute's start are tried.
       if second % 60 is 0 | 59 {
-        expect clock.timecode(clock.instant(frame), format.is_drop_frame()) == text
+        expect clock.timecode(clock.instant(frame), format.is_drop_frame()).text == text
         expect clock.read_timecode(text) == clock.instant(frame)
       }
 
@@ -50,7 +50,7 @@ test "each label is the next frame's or is skipped, until past the first hour" {
   }
 }
 
-test "any instant's timecode reads back as its frame's start" (
+test "any instant's timecode reads back as its frame's start, and says how far that is" (
   format: Format,
   origin: i32,
   frame: Int,
@@ -58,8 +58,10 @@ test "any instant's timecode reads back as its frame's start" (
 ) {
   clock = format.clock(origin)
   instant = clock.instant(frame).plus(Length.from_ticks(Ratio(part, 256), clock.rate))
-  expect clock.read_timecode(clock.timecode(instant, format.is_drop_frame()))
-    == clock.instant(frame)
+  timecode = clock.timecode(instant, format.is_drop_frame())
+  expect clock.read_timecode(timecode.text) == clock.instant(frame)
+  expect timecode.error == Length.from_ticks(Ratio(-Int(part), 256), clock.rate)
+  expect timecode.is_exact() == (part == 0)
 }
 
 test "a text that's one character off is refused, or is another frame's timecode" (
@@ -67,12 +69,12 @@ test "a text that's one character off is refused, or is another frame's timecode
   drop_frame: Bool,
 ) {
   clock = Format.ntsc.clock()
-  text = clock.timecode(clock.instant(frame), drop_frame)
+  text = clock.timecode(clock.instant(frame), drop_frame).text
   for at in 0..text.size {
     for put in ["", "0", "1", "3", "6", "9", "-", "+", ":", ";", " "] {
       for changed in [text[..at] + put + text[at..], text[..at] + put + text[at + 1..]] {
         instant = clock.read_timecode(changed) catch InvalidTimecode(_) { continue }
-        expect clock.timecode(instant, drop_frame: changed.has(';')) == changed
+        expect clock.timecode(instant, drop_frame: changed.has(';')).text == changed
       }
     }
   }
