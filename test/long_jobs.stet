@@ -1,0 +1,51 @@
+// Whole jobs at their real size. Each is allowed 10 seconds, with its appends.
+
+import timebase { Clip, Rate, Track }
+import ./jobs { audio, check, recording, within_ten_seconds }
+
+const hours = 8760
+
+// Each hour has its own rate, so the times late in the year have some 40,000 digits.
+fn hour(n: Int) -> Clip { recording(172_800_000, Rate(48_000_000 + n, 1000)) }
+
+fn logged(from: Int, to: Int) -> Track {
+  var track = Track()
+  for n in from..to { track.append(hour(n)) }
+  track
+}
+
+// The track has to play out as so many clips with no gaps, and give the first and last these ticks.
+fn check_ticks(track: Track, clips: Int, first: Str, last: Str) {
+  ticks = track.play_out(audio).map(it => "{it.ticks.start.count}..{it.ticks.end.count}")
+  check(track.clips.size == clips and ticks.size == clips, "the number of clips and gaps")
+  check(ticks[0] == first and ticks[clips - 1] == last, "the first and last clips' ticks")
+}
+
+fn keep_the_last_day() {
+  var track = Track()
+  for n in 0..hours {
+    track.append(hour(n))
+    if track.clips.size > 24 { track.lift(track.clips[0].span) }
+  }
+
+  check_ticks(track, 24, "1509443460535..1509616229091", "1513417136415..1513589904888")
+}
+
+fn play_out_the_year() {
+  check_ticks(logged(0, hours), hours, "0..172800000", "1513417136415..1513589904888")
+}
+
+fn play_out_finer_rates() {
+  var track = Track()
+  for n in 0..8760 {
+    track.append(recording(48_000, Rate(48_000_000_000 + 7919 * n, 1_000_000)))
+  }
+
+  check_ticks(track, 8760, "0..48000", "420128554..420176485")
+}
+
+fn main() {
+  within_ten_seconds("keep the last day for a year", () => keep_the_last_day())
+  within_ten_seconds("play out the year", () => play_out_the_year())
+  within_ten_seconds("play out finer rates", () => play_out_finer_rates())
+}
