@@ -1,5 +1,7 @@
 // Exact fractions, which every time, rate and speed is made of.
 
+part long_ratios
+
 import big
 import ../proofs/divisors
 import ../proofs/fraction { Fraction, integer, quotient }
@@ -149,6 +151,12 @@ pub fn Ratio.sign(self) -> Int {
 // Returns -1, 0 or 1, as this is less than, equal to or greater than the other.
 pub fn Ratio.compare(self, other: Ratio) -> Int {
   claim result == @value().order(other.value())
+
+  // Multiplying two long numbers takes far longer than reading them.
+  if @is_long() and other.is_long() {
+    if self == other { return 0 }
+    if @compare_roughly(other) is some(order) { return order }
+  }
 
   @top.times(other.bottom).minus(other.top.times(@bottom)).sign()
 }

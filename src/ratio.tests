@@ -112,3 +112,31 @@ test "JSON reads every fraction that meets the rule in its refusals, and no othe
   is_allowed = if limit is some(most) { above <= most and below <= most } else { true }
   expect json.try_decode<Ratio>(json.encode(ratio)) == if is_allowed { some(ratio) } else { none }
 }
+
+type Exponent = Int where 0 <= it <= 1500
+
+fn power_of(base: Int, exponent: Exponent) -> Ratio {
+  Ratio.from_big(big.Integer.from_int(base).pow(exponent))
+}
+
+test "long ratios compare rightly, however close they are" (whole: Int, gap: i8, is_tiny: Bool) {
+  speck = Ratio(1, 1).over(power_of(7, 800))
+  x = Ratio(whole, 1).times(if is_tiny { speck } else { speck.times(power_of(5, 967)) })
+
+  // The gap shrinks until the leading bits can't see it.
+  for closeness in 0..200 {
+    y = x.plus(Ratio(gap, 3).over(power_of(2, closeness)))
+    expect y.compare(x) == gap.sign() and x.compare(y) == -gap.sign()
+  }
+}
+
+test "ratios of any lengths compare as their cross products do" (
+  a: i8,
+  b: i8,
+  sizes: [Exponent; 4],
+) {
+  x = Ratio(a, 1).times(power_of(3, sizes[0])).over(power_of(49, sizes[1]))
+  y = Ratio(b, 1).times(power_of(5, sizes[2])).over(power_of(64, sizes[3]))
+  expect x.compare(y)
+    == x.numerator().mul(y.denominator()).compare(y.numerator().mul(x.denominator()))
+}

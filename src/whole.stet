@@ -83,6 +83,21 @@ pub fn Whole.sign(self) -> Int {
   }
 }
 
+// How many bits it takes, or none if it fits an Int.
+pub fn Whole.large_bits(self) -> Size? {
+  if @form is :large(n) { n.magnitude.bit_length() } else { none }
+}
+
+// Drops its lowest bits, which rounds toward negative infinity.
+pub fn Whole.shifted_down(self, bits: Size) -> Whole {
+  claim 0 <= @value() - result.value() * big.power(2, bits) < big.power(2, bits)
+
+  match @form {
+    :small(n) => Whole.from_big(big.Integer.from_int(n).shr(bits))
+    :large(n) => Whole.from_big(n.shr(bits))
+  }
+}
+
 pub fn Whole.plus(self, other: Whole) -> Whole {
   claim result.value() == @value() + other.value()
 
