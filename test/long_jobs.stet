@@ -1,6 +1,6 @@
 // Whole jobs at their real size. Each is allowed 10 seconds, with its appends.
 
-import timebase { Clip, Rate, Track }
+import timebase { Clip, Instant, Rate, Span, Track }
 import ./jobs { audio, check, recording, within_ten_seconds }
 
 const hours = 8760
@@ -19,6 +19,13 @@ fn check_ticks(track: Track, clips: Int, first: Str, last: Str) {
   ticks = track.play_out(audio).map(it => "{it.ticks.start.count}..{it.ticks.end.count}")
   check(track.clips.size == clips and ticks.size == clips, "the number of clips and gaps")
   check(ticks[0] == first and ticks[clips - 1] == last, "the first and last clips' ticks")
+}
+
+fn remove_half_the_year() {
+  var track = logged(0, hours)
+  track.remove(Span(Instant.zero(), track.clips[4380].span.start))
+  check(track == logged(4380, hours), "the half that's left")
+  check_ticks(track, 4380, "0..172784233", "756587658351..756760426825")
 }
 
 fn keep_the_last_day() {
@@ -45,6 +52,7 @@ fn play_out_finer_rates() {
 }
 
 fn main() {
+  within_ten_seconds("remove half the year", () => remove_half_the_year())
   within_ten_seconds("keep the last day for a year", () => keep_the_last_day())
   within_ten_seconds("play out the year", () => play_out_the_year())
   within_ten_seconds("play out finer rates", () => play_out_finer_rates())
