@@ -1,0 +1,69 @@
+// Moves clips by a time that's as long, in digits, as their own. The tracks are drawn with the
+// things that could each make that slow again: gaps, changes of speed, and cuts at round times.
+
+import random
+import timebase { Clip, Instant, Length, Rate, Ratio, Span, Track }
+import ./jobs { audio, check, recording, within_ten_seconds }
+
+table Shape          | clips: Int | rates: Int {
+  end_to_end         | 4000       | 1_000_000
+  with_gaps          | 4000       | 1_000_000
+  retimed            | 4000       | 1_000_000
+  cut_at_round_times | 4000       | 1_000_000
+  few_rates          | 100_000    | 60
+}
+
+type Move = remove_the_start | remove_the_middle | remove_from_a_round_time | insert
+
+fn seconds(count: Int) -> Instant { Instant(count, Rate(1)) }
+
+fn drawn_track(shape: Shape, edit rng: random.Rng) -> Track {
+  var track = Track(), end = Instant.zero()
+  for _ in 0..shape.clips {
+    plain = recording(48_000, Rate(48_000_000_000 + rng.below(shape.rates), 1_000_000))
+    speed = if shape is :retimed { Ratio(2 * rng.below(4) - 3, 2) } else { Ratio(1, 1) }
+    clip = Clip(plain.name, plain.clock, plain.source, speed)
+    start = end.plus(Length(if shape is :with_gaps { rng.below(3) } else { 0 }, Rate(25)))
+    track.overwrite(clip, start)
+    end = start.plus(clip.length())
+    if shape is :cut_at_round_times and rng.below(4) == 0 {
+      track.cut(seconds(end.round(Rate(1), :floor).count))
+    }
+  }
+
+  track
+}
+
+// The last clip has to end up just so much later.
+fn check_move(before: Track, move: Move, edit rng: random.Rng) {
+  first = before.clips[10 + rng.below(100)].span.start
+  last = before.clips[before.clips.size / 3 + rng.below(100)].span.end
+  span = match move {
+    :remove_the_start => Span(Instant.zero(), last)
+    :remove_from_a_round_time => Span(seconds(5), last)
+    :remove_the_middle | :insert => Span(first, last)
+  }
+
+  var track = copy before
+  if move is :insert { track.insert(Clip("new", audio, span), first) } else { track.remove(span) }
+
+  (shorter, longer) = if move is :insert {
+    (end_of(before), end_of(track))
+  } else {
+    (end_of(track), end_of(before))
+  }
+
+  check(longer.since(span.end) == shorter.since(span.start), "the end after {move}")
+}
+
+fn end_of(track: Track) -> Instant { track.clips[track.clips.size - 1].span.end }
+
+fn main() {
+  var rng = random.new(1)
+  for shape in Shape.all {
+    track = drawn_track(shape, edit rng)
+    for move in Move.all {
+      within_ten_seconds("{move}, {shape}", () => check_move(track, move, edit rng))
+    }
+  }
+}
