@@ -148,11 +148,12 @@ fn Track.move(edit self, from: Instant, to: Instant) {
   claim is_clear(@clips, from.value(), to.value())
   claim is_shifted(old @clips, @clips, from.value(), to.value())
 
-  offset = to.since(from)
+  var shift = Shift(from, to)
+  spec offset = shift.offset
   first = @count_ended(from, :just_after)
   spec before = @clips
   for i in first..@clips.size {
-    invariant @clips.size == before.size
+    invariant @clips.size == before.size and identical(shift.offset, offset)
     invariant every j, placed in @clips {
       if first <= j < i {
         placed.is_moved(before[j], offset.value())
@@ -161,7 +162,7 @@ fn Track.move(edit self, from: Instant, to: Instant) {
       }
     }
 
-    @clips[i].move(offset)
+    @clips[i].move(edit shift)
   }
 
   proof moving_keeps_order(before, @clips, first, from.value(), to.value())

@@ -3,11 +3,14 @@
 
 part of ratio
 
-// Up to this many bits in a denominator, plain arithmetic is quick enough.
-const long_bits = 2048
+// Up to this many bits in a denominator, it's quicker just to multiply.
+const short_bits = 2048
 const leading_bits = 128
 
-internal fn Ratio.is_long(self) -> Bool { @bottom.large_bits() is some(bits) and bits > long_bits }
+// Whether the denominator is too large for an Int, and for so many bits.
+internal fn Ratio.is_longer_than(self, bits: Size) -> Bool {
+  @bottom.large_bits() is some(length) and length > bits
+}
 
 // How many low bits to drop from both the top and the bottom.
 fn Ratio.dropped_bits(self) -> Size {

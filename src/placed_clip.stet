@@ -3,7 +3,7 @@ import ../proofs/fraction { Fraction }
 import ../proofs/line { along }
 import ./clip { Clip, Playback }
 import ./instant { Instant }
-import ./length { Length }
+import ./shift { Shift }
 import ./side { Side, is_within }
 import ./span { Span }
 
@@ -92,20 +92,16 @@ internal fn PlacedClip.piece(self, start: Instant, end: Instant) -> PlacedClip {
   PlacedClip { clip, span: Span.between(start, end) }
 }
 
-// Makes it play later by this much.
-internal fn PlacedClip.move(edit self, offset: Length) {
-  claim @is_moved(old self, offset.value())
+// Makes it play later by the shift's offset.
+internal fn PlacedClip.move(edit self, edit shift: Shift) {
+  spec offset = (old shift).offset.value()
 
-  proof algebra.adding_keeps_order(@start(), @end(), offset.value())
-  proof algebra.adding_is_undone(@end(), offset.value())
-  proof line.moves(
-    @start(),
-    @clip.first(),
-    @clip.speed.value(),
-    offset.value(),
-    @end().plus(offset.value()),
-  )
-  @span = @span.plus(offset)
+  claim @is_moved(old self, offset) and identical(shift.offset, old shift.offset)
+
+  proof algebra.adding_keeps_order(@start(), @end(), offset)
+  proof algebra.adding_is_undone(@end(), offset)
+  proof line.moves(@start(), @clip.first(), @clip.speed.value(), offset, @end().plus(offset))
+  @span = shift.span(@span)
 }
 
 internal proof fn PlacedClip.plays_just_its_part(self, time: Fraction, side: Side) {

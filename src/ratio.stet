@@ -153,7 +153,7 @@ pub fn Ratio.compare(self, other: Ratio) -> Int {
   claim result == @value().order(other.value())
 
   // Multiplying two long numbers takes far longer than reading them.
-  if @is_long() and other.is_long() {
+  if @is_longer_than(short_bits) and other.is_longer_than(short_bits) {
     if self == other { return 0 }
     if @compare_roughly(other) is some(order) { return order }
   }

@@ -10,6 +10,7 @@ import ./length { Length }
 import ./placed_clip { PlacedClip }
 import ./ratio { Ratio }
 import ./rounding { TooLarge }
+import ./shift { Shift }
 import ./side { Side, has_passed, is_past, is_within, moving_keeps_sides }
 import ./span { Span }
 import ./tick_clock { Snapped, TickClock }

@@ -24,7 +24,7 @@ fn drawn_track(shape: Shape, edit rng: random.Rng) -> Track {
     speed = if shape is :retimed { Ratio(2 * rng.below(4) - 3, 2) } else { Ratio(1, 1) }
     clip = Clip(plain.name, plain.clock, plain.source, speed)
     start = end.plus(Length(if shape is :with_gaps { rng.below(3) } else { 0 }, Rate(25)))
-    track.overwrite(clip, start)
+    if start == end { track.append(clip) } else { track.overwrite(clip, start) }
     end = start.plus(clip.length())
     if shape is :cut_at_round_times and rng.below(4) == 0 {
       track.cut(seconds(end.round(Rate(1), :floor).count))
