@@ -152,6 +152,13 @@ pub fn Ratio.sign(self) -> Int {
 pub fn Ratio.compare(self, other: Ratio) -> Int {
   claim result == @value().order(other.value())
 
+  if @top.to_int() is some(a)
+      and @bottom.to_int() is some(b)
+      and other.top.to_int() is some(c)
+      and other.bottom.to_int() is some(d) {
+    return Int((i128(a) * d - i128(c) * b).sign())
+  }
+
   // Multiplying two long numbers takes far longer than reading them.
   if @is_longer_than(short_bits) and other.is_longer_than(short_bits) {
     if self == other { return 0 }
@@ -163,6 +170,16 @@ pub fn Ratio.compare(self, other: Ratio) -> Int {
 
 pub fn Ratio.plus(self, other: Ratio) -> Ratio {
   claim result.value() == @value().plus(other.value())
+
+  // Most clocks start at zero.
+  if other.sign() == 0 {
+    proof fraction.is_quotient(
+      @value(),
+      @top.value() * other.bottom.value(),
+      @bottom.value() * other.bottom.value(),
+    )
+    return self
+  }
 
   // Only a factor that the denominators share can cancel, so no gcd of two long numbers is needed
   // when a short ratio is added to a long running total (Knuth, 4.5.1).
