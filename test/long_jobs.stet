@@ -1,6 +1,6 @@
 // Whole jobs at their real size. Each is allowed 10 seconds, with its appends.
 
-import timebase { Clip, Instant, Rate, Span, Track }
+import timebase { Clip, Instant, Rate, Span, TickClock, Track }
 import ./jobs { audio, check, recording, within_ten_seconds }
 
 const hours = 8760
@@ -28,6 +28,19 @@ fn remove_half_the_year() {
   check_ticks(track, 4380, "0..172784233", "756587658351..756760426825")
 }
 
+fn take_out_pauses() {
+  video = TickClock(Rate(30_000, 1001))
+  var track = Track()
+  track.append(Clip("talk", video, video.span(0, 3_000_000)))
+  pauses = List.filled_by(30_000, i => video.span(100 * i, 100 * i + 10)).reversed()
+  for pause in pauses { track.remove(pause) }
+
+  check_ticks(track, 30_000, "0..144144", "4324175856..4324320000")
+  for i, placed in track.clips {
+    check(placed.clip.source == video.span(100 * i + 10, 100 * i + 100), "the source of clip {i}")
+  }
+}
+
 fn keep_the_last_day() {
   var track = Track()
   for n in 0..hours {
@@ -53,6 +66,7 @@ fn play_out_finer_rates() {
 
 fn main() {
   within_ten_seconds("remove half the year", () => remove_half_the_year())
+  within_ten_seconds("take out pauses", () => take_out_pauses())
   within_ten_seconds("keep the last day for a year", () => keep_the_last_day())
   within_ten_seconds("play out the year", () => play_out_the_year())
   within_ten_seconds("play out finer rates", () => play_out_finer_rates())
