@@ -56,6 +56,26 @@ fn check_move(before: Track, move: Move, edit rng: random.Rng) {
   check(longer.since(span.end) == shorter.since(span.start), "the end after {move}")
 }
 
+// Takes out all or part of about half the clips, in no order, by where they are now.
+fn check_thinning(before: Track, edit rng: random.Rng) {
+  var spans = List<Span>(), end = end_of(before)
+  for placed in before.clips[..before.clips.size - 1] {
+    // A piece that was cut at a round time has a long length, and adding those up is slow.
+    is_whole = placed.clip.source == placed.clip.clock.span(0, 48_000)
+    if not is_whole or rng.below(2) == 0 { continue }
+
+    length = placed.clip.length().times(Ratio(1 + rng.below(2), 2))
+    spans.push(Span(placed.span.start, placed.span.start.plus(length)))
+    end = end.minus(length)
+  }
+
+  rng.shuffle(edit spans)
+  var track = copy before
+  spans.sort_with((a, b) => b.start.is_before(a.start))
+  for span in spans { track.remove(span) }
+  check(end_of(track) == end, "the end after thinning")
+}
+
 fn end_of(track: Track) -> Instant { track.clips[track.clips.size - 1].span.end }
 
 fn main() {
@@ -65,5 +85,7 @@ fn main() {
     for move in Move.all {
       within_ten_seconds("{move}, {shape}", () => check_move(track, move, edit rng))
     }
+
+    within_ten_seconds("thin out, {shape}", () => check_thinning(track, edit rng))
   }
 }
