@@ -50,7 +50,7 @@ fn Shift.instant(edit self, instant: Instant) -> Instant {
     }
 
     @to = @to.plus(instant.since(@from))
-    @from = instant
+    @from = copy instant
   }
 
   @to
