@@ -88,7 +88,7 @@ starting timecode for each, and says which of those were rounded.
 | `TickClock` | A rate, and the instant of its tick 0 | `TickClock(rate, origin)`, `instant`, `span`, `count`, `round`, `snap_nearest`, `snap_inward`, `snap_outward`, `next_tick`, `next_tick_with`, `shared_with`, `timecode`, `read_timecode` |
 | `Retiming` | Any chain of offsets and speed changes, including reverse | `shift`, `at_speed`, `place`, `then`, `inverse`, `instant`, `length`, `span`, `clock` |
 | `Clip` | A span of a named source, at a speed | `Clip(name, clock, source, speed)`, `length` |
-| `Track` | Clips at exact instants, perhaps with gaps | `Track()`, `clips`, `append`, `overwrite`, `insert`, `cut`, `lift`, `remove`, `at`, `play_out`, `at_tick` |
+| `Track` | Clips at exact instants, perhaps with gaps | `Track()`, `clips`, `append`, `overwrite`, `insert`, `cut`, `lift`, `remove`, `remove_all`, `at`, `play_out`, `at_tick` |
 | `Ratio` | A fraction of any size | `Ratio(numerator, denominator)`, `parse`, `compare`, `plus`, `minus`, `times`, `divided_by` |
 
 - **A time doesn't remember its rate.** Equal times are `==`, and are the same key in a Map.
@@ -125,6 +125,7 @@ clip with a negative speed plays backward from its end. Edits round nothing and 
 | `cut(at)` | Splits a clip in two. At an edge, or where nothing plays, it changes nothing |
 | `lift(span)` | Clears a span, and moves nothing. An empty span changes nothing |
 | `remove(span)` | Lifts a span, and moves everything after it earlier by its length |
+| `remove_all(spans)` | Removes, once, the time that any of the spans covers. They come in any order, at their positions before the edit |
 
 A clip that an edit covers in part is trimmed or split, and its pieces keep its name, clock and
 speed. Pieces never rejoin, and none is empty.

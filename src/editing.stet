@@ -57,7 +57,8 @@ pub fn Track.lift(edit self, span: Span) {
   proof dropping_clears_a_span(before, @clips, first, kept, start, end)
 }
 
-// Clears a span, and moves everything after it earlier by its length.
+// Clears a span, and moves everything after it earlier by its length. For many spans, `remove_all`
+// is far quicker.
 pub fn Track.remove(edit self, span: Span) {
   spec start = span.start.value()
   spec end = span.end.value()
@@ -149,7 +150,25 @@ fn Track.move(edit self, from: Instant, to: Instant) {
   claim is_shifted(old @clips, @clips, from.value(), to.value())
 
   var shift = Shift(from, to)
-  spec offset = shift.offset
+  proof algebra.adding_a_difference(from.value(), to.value())
+  @move_by(edit shift, from)
+}
+
+// Moves everything from an instant on by the shift's offset.
+fn Track.move_by(edit self, edit shift: Shift, from: Instant) {
+  spec offset = old shift.offset
+  spec to = from.value().plus(offset.value())
+
+  proved require is_clear(@clips, from.value(), from.value())
+    and is_clear(@clips, from.value().plus(shift.offset.value()), from.value())
+  claim is_clear(@clips, from.value(), to)
+  claim is_shifted(old @clips, @clips, from.value(), to)
+  claim identical(shift.offset, offset)
+
+  proof agree(
+    raw(from.value()).plus(raw(offset.value())).minus(raw(from.value())),
+    raw(offset.value()),
+  )
   first = @count_ended(from, :just_after)
   spec before = @clips
   for i in first..@clips.size {
@@ -165,6 +184,6 @@ fn Track.move(edit self, from: Instant, to: Instant) {
     @clips[i].move(edit shift)
   }
 
-  proof moving_keeps_order(before, @clips, first, from.value(), to.value())
-  proof moving_shifts_what_plays(before, @clips, first, from.value(), to.value())
+  proof moving_keeps_order(before, @clips, first, from.value(), to)
+  proof moving_shifts_what_plays(before, @clips, first, from.value(), to)
 }

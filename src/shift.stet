@@ -25,6 +25,19 @@ pub fn Shift.new(take from: Instant, take to: Instant) -> Shift {
   Shift { offset: to.since(from), from, to }
 }
 
+// Makes the offset less by this much.
+pub fn Shift.take_off(edit self, length: Length) {
+  claim @offset.value() == (old @offset).value().minus(length.value())
+
+  proof {
+    (from, offset, less) = (raw(@from.value()), raw(@offset.value()), raw(length.value()))
+    agree(from.plus(offset).minus(less), from.plus(offset.minus(less)))
+  }
+
+  @offset = @offset.minus(length)
+  @to = @to.minus(length)
+}
+
 pub fn Shift.span(edit self, span: Span) -> Span {
   claim identical(@offset, old @offset)
   claim result.start.value() == span.start.value().plus(@offset.value())

@@ -1,4 +1,4 @@
-part editing, playback, track_lemmas
+part editing, playback, removing, track_lemmas
 
 import ../proofs/algebra
 import ../proofs/fraction { Fraction, integer }
@@ -13,6 +13,7 @@ import ./rounding { TooLarge }
 import ./shift { Shift }
 import ./side { Side, has_passed, is_past, is_within, moving_keeps_sides }
 import ./span { Span }
+import ./span_union { union }
 import ./tick_clock { Snapped, TickClock }
 import ./whole { fits_int }
 

@@ -33,7 +33,7 @@ fn take_out_pauses() {
   var track = Track()
   track.append(Clip("talk", video, video.span(0, 3_000_000)))
   pauses = List.filled_by(30_000, i => video.span(100 * i, 100 * i + 10)).reversed()
-  for pause in pauses { track.remove(pause) }
+  track.remove_all(pauses)
 
   check_ticks(track, 30_000, "0..144144", "4324175856..4324320000")
   for i, placed in track.clips {

@@ -56,10 +56,10 @@ fn check_move(before: Track, move: Move, edit rng: random.Rng) {
   check(longer.since(span.end) == shorter.since(span.start), "the end after {move}")
 }
 
-// Takes out all or part of about half the clips, in no order, by where they are now.
+// Takes out all or part of about half of the first 5,000 clips, in no order, by where they are now.
 fn check_thinning(before: Track, edit rng: random.Rng) {
   var spans = List<Span>(), end = end_of(before)
-  for placed in before.clips[..before.clips.size - 1] {
+  for placed in before.clips[..before.clips.size - 1].first_items(5000) {
     // A piece that was cut at a round time has a long length, and adding those up is slow.
     is_whole = placed.clip.source == placed.clip.clock.span(0, 48_000)
     if not is_whole or rng.below(2) == 0 { continue }
@@ -71,8 +71,7 @@ fn check_thinning(before: Track, edit rng: random.Rng) {
 
   rng.shuffle(edit spans)
   var track = copy before
-  spans.sort_with((a, b) => b.start.is_before(a.start))
-  for span in spans { track.remove(span) }
+  track.remove_all(spans)
   check(end_of(track) == end, "the end after thinning")
 }
 

@@ -187,6 +187,20 @@ test "removing a span closes it up, by its exact length" {
   expect errors(track, pal, 0, 7) == "0s 0s 0s 1/50s 1/50s 1/50s 1/50s 1/50s"
 }
 
+test "many spans are removed once, in any order, by where they were" {
+  var track = track_of([clip("A", pal, 0, 20)])
+  frames = [(12, 14), (2, 5), (4, 6), (6, 7), (9, 9), (12, 14)]
+  track.remove_all(frames.map(((start, end)) => pal.span(start, end)))
+  expect track == track_of([clip("A", pal, 0, 2), clip("A", pal, 7, 12), clip("A", pal, 14, 20)])
+}
+
+test "removing no spans, or just empty ones, changes nothing" {
+  var track = track_of([clip("A", pal, 0, 20)])
+  track.remove_all([])
+  track.remove_all([pal.span(9, 9), pal.span(3, 3)])
+  expect track == track_of([clip("A", pal, 0, 20)])
+}
+
 test "lifting a span leaves a gap" {
   var track = track_of([clip("A", pal, 0, 10)])
   track.lift(Span(seconds(1, 10), seconds(1, 5)))

@@ -105,6 +105,9 @@ fn Strip.runs(self) -> List<Run> {
   runs
 }
 
+// Each is so many cells to one side of a place.
+type Stretches = List<(Cells, Few)> where it.size <= 5
+
 type Edit =
   | append(Take)
   | overwrite(Take, Cells)
@@ -112,6 +115,7 @@ type Edit =
   | cut(Cells)
   | lift(Cells, Cells)
   | remove(Cells, Cells)
+  | remove_all(Stretches)
 
 type Edits = List<Edit> where it.size <= 10
 
@@ -142,6 +146,15 @@ fn apply(change: Edit, edit track: Track, edit strip: Strip) {
       track.remove(Span.between(at(a * cell), at(b * cell)))
       strip.blank(min(a, b), max(a, b))
       strip.shift(max(a, b), -(a - b).abs())
+    }
+    :remove_all(stretches) => {
+      track.remove_all(stretches.map(((a, n)) => Span.between(at(a * cell), at((a + n) * cell))))
+      for place in reverse -12..20 {
+        if stretches.any(((a, n)) => min(a, a + n) <= place < max(a, a + n)) {
+          strip.blank(place, place + 1)
+          strip.shift(place + 1, -1)
+        }
+      }
     }
   }
 }
