@@ -32,6 +32,7 @@ None.
 - "Next" is strictly later, so passing an answer back in gives the one after.
 - JSON keeps its limit of 5,000 digits a side, since it may come from outside and reducing a long
   fraction is slow. A document with a longer Ratio is written, but can't be read as its type.
+- Bytes have no limit on digits. A timecode has none on its length, or on its failure's message.
 - A rate's ticks and seconds both have to be positive. A speed may be negative, but not zero.
 - A span may be empty, but can't end before it starts.
 - `snap_inward` gives none for a span that lies between two ticks, and an empty span for one that
@@ -50,6 +51,7 @@ None.
   is refused, and a clip with both is refused as empty.
 - A track's edits take any instant or span, even one before zero, in a gap or past the end. Remove
   moves what follows by the span's whole length, whether or not anything played there.
+  So does `remove_all`.
 - The time before a track's first clip and after its last isn't a gap, even if it starts after zero.
 - A lookup on a track fails with `TooLarge` only if the source tick that it would give doesn't fit
   an Int. Playing out fails with the first edge that doesn't.

@@ -141,10 +141,17 @@ speed. Pieces never rejoin, and none is empty.
 - **To fill a clock's ticks, use `at_tick` and not `at`.** A clip's first tick may be just before it
   starts, where `at` finds the clip before.
 
-Appending doesn't search, and a lookup is a binary search. On a track of 100,000 clips, each takes 1
-to 2 µs. Other edits take longer the more clips come after them: at the start of that track, a cut
-or an overwrite takes 1 to 4 ms, and an insert or a remove 25 ms. Clips at unrelated rates make the
-times after them longer, so appending 3,000 with a measured rate each takes 0.7 s.
+Appending doesn't search, and a lookup is a binary search. On a track of 100,000 clips, each takes
+about 1 µs. Other edits take longer the more clips come after them: at the start of that track, a
+cut or an overwrite takes 1 to 4 ms, and an insert or a remove 25 ms.
+
+- **To take out many spans, use `remove_all`.** It moves each clip once, so 30,000 pauses take
+  0.1 s. Removing them one at a time from last to first takes minutes.
+- **Load a long track oldest first.** Loading 100,000 clips newest first took 81 s.
+- **Each measured rate makes the times after it longer,** and calls take longer in proportion. A
+  year of hourly clips with a rate each takes under 2 s to append and play out, or to append and
+  remove half. But each removed span that runs from such a time to a round one has a long length
+  too, and may add a second.
 
 ## Timecode
 `clock.timecode(instant)` names the frame in which an instant falls, and `clock.read_timecode(text)`
@@ -206,6 +213,9 @@ And of tracks:
 - Each edit leaves the right name, clock, speed and source instant playing, both at and just before
   every instant. What it doesn't clear plays as it did, moved by exactly the time that was inserted
   or removed before it. A cut adds one clip if it's inside one, and otherwise changes nothing.
+- `remove_all` removes just the time that any of its spans covers. Whatever else played still does,
+  earlier by exactly the time that was removed before it. That its sort put the spans in order is
+  checked on every call.
 - `at` gives the clip, source tick and source instant that are playing at an instant. `at_tick`
   gives the clip and source tick just before a tick's middle, with the true error. Each is none just
   when no clip is playing then, and fails just when the source tick doesn't fit an Int.
@@ -236,11 +246,13 @@ reading a timecode back cover just the ticks that fit an Int.
 ## What's only tested
 - A Ratio's trip through JSON. Its text and the reader of that text are proved, but not the two
   together with JSON around them.
-- That lift, remove, overwrite and insert split clips only where they have to, and that pieces never
+- That the edits other than `cut` split clips only where they have to, and that pieces never
   rejoin. What plays after them is proved, but not how it's divided into clips.
 - Which edge `play_out` names when it fails.
-- That appending, `play_out` and `at_tick` are quick on 100,000 clips at one rate, which
-  test/loggers_year.stet times. It doesn't time the other edits, or clips at many unrelated rates.
+- That tracks are quick. test/loggers_year.stet times appending, `play_out` and `at_tick` on 100,000
+  clips at one rate, and test/long_jobs.stet times the pauses and the year of measured rates above.
+  test/long_moves.stet times inserts and removes on drawn tracks of measured rates, and
+  test/old_track.stet times each call on a short track whose times have a million digits.
 - How the other types print, and the failures' messages, including the limit that JSON's gives.
 - That the package works inside another project. test/importer.sh adds it to a new one, and runs the
   example above, the demo and tests/ there. slow/importer_proofs.sh proves the package's claims

@@ -6,13 +6,16 @@ import ./proofs/algebra
 import ./proofs/fraction { integer }
 import ./proofs/spelling { longest_half }
 import ./src/clip { Clip }
+import ./src/closing_up { is_between, total_length }
 import ./src/instant { Instant }
 import ./src/length { Length }
 import ./src/rate { Rate }
 import ./src/ratio { Ratio }
 import ./src/retiming { Retiming }
 import ./src/rounding { Rounding }
+import ./src/side { Side }
 import ./src/span { Span }
+import ./src/span_union { union }
 import ./src/tick_clock { Snapped, TickClock }
 import ./src/track { Track, covering }
 import ./src/whole { fits_int }
@@ -367,6 +370,31 @@ pub fn a_segment_lists_what_its_ticks_show(
   proof_only(
     not (segment.ticks.start.count <= tick < segment.ticks.end.count)
       or identical(showing?.placed, segment.placed)
+  )
+}
+
+// What played after so many of the removed stretches, and before the next, plays just as it did,
+// earlier by their total length.
+pub fn what_is_kept_moves_by_the_time_removed_before_it(
+  track: Track,
+  spans: [Span],
+  count: Size,
+  instant: Instant,
+  side: Side,
+) -> ProofOnly<Bool> {
+  claim result
+
+  var edited = copy track
+  edited.remove_all(spans)
+  removed = union(spans)
+  spec time = instant.value()
+  proof if is_between(removed, count, time, side) {
+    closing_up.moves_by_what_is_before_it(removed, removed.size, count, time, side)
+  }
+
+  proof_only(
+    not is_between(removed, count, time, side)
+      or edited.plays(time.minus(total_length(removed, count)), side) == track.plays(time, side)
   )
 }
 

@@ -1,10 +1,14 @@
-part editing, playback, removing, track_lemmas
+part editing, playback, removing, removing_lemmas, track_lemmas
 
 import ../proofs/algebra
 import ../proofs/fraction { Fraction, integer }
 import ../proofs/line
 import ../proofs/unreduced { agree, raw }
 import ./clip { Clip, Playback }
+import ./closing_up {
+  edges_pass_in_order, has_started, is_between, moves_by_all_or_is_earlier, offset_grows,
+  one_more_span, time_before, total_length,
+}
 import ./instant { Instant }
 import ./length { Length }
 import ./placed_clip { PlacedClip }
@@ -13,7 +17,7 @@ import ./rounding { TooLarge }
 import ./shift { Shift }
 import ./side { Side, has_passed, is_past, is_within, moving_keeps_sides }
 import ./span { Span }
-import ./span_union { union }
+import ./span_union { are_apart, union }
 import ./tick_clock { Snapped, TickClock }
 import ./whole { fits_int }
 

@@ -6,7 +6,7 @@ import big
 import timebase { Instant, Length, Rate, Ratio, Track }
 import ./jobs { audio, check, recording }
 
-type Call = append | overwrite | insert | cut | lift | remove | at | at_tick | play_out
+type Call = append | overwrite | insert | cut | lift | remove | remove_all | at | at_tick | play_out
 
 const most_additions = 100
 
@@ -46,6 +46,7 @@ fn main() {
         :cut => track.cut(inside)
         :lift => track.lift(aged.clips[0].span)
         :remove => track.remove(aged.clips[0].span)
+        :remove_all => track.remove_all([aged.clips[2].span, aged.clips[0].span])
         :at => return check(track.at(inside) is not none, "what's playing")
         :at_tick => return check(track.at_tick(audio, 72_000) is not none, "what's showing")
         :play_out => return check(track.play_out(audio).size == 4, "the number of segments")

@@ -1,0 +1,235 @@
+// Why taking a track apart around some spans, and joining the parts up again, removes just those.
+
+part of track
+
+// Whether one track plays what another did before a time, and a second plays the rest.
+spec fn is_parted(
+  whole: [PlacedClip],
+  head: [PlacedClip],
+  tail: [PlacedClip],
+  at: Fraction,
+) -> Bool {
+  (every time: Fraction, side: Side {
+    played_by(head, time, side)
+      == if is_past(at, time, side) { none } else { played_by(whole, time, side) }
+  })
+    and every time: Fraction, side: Side {
+      played_by(tail, time, side)
+        == if is_past(at, time, side) { played_by(whole, time, side) } else { none }
+    }
+}
+
+spec fn all_precede(head: [PlacedClip], tail: [PlacedClip]) -> Bool {
+  every a in head {
+    every b in tail { a.end().at_most(b.start()) }
+  }
+}
+
+spec fn is_joined(head: [PlacedClip], tail: [PlacedClip], whole: [PlacedClip]) -> Bool {
+  every time: Fraction, side: Side {
+    played_by(whole, time, side) == (played_by(head, time, side) else played_by(tail, time, side))
+  }
+}
+
+proof fn joining_keeps_what_plays(head: [PlacedClip], tail: [PlacedClip], whole: [PlacedClip]) {
+  require is_in_order(head), is_in_order(tail), all_precede(head, tail)
+  require identical(whole, head + tail)
+  claim is_in_order(whole) and is_joined(head, tail, whole)
+
+  prove is_in_order(whole)
+  prove every time: Fraction, side: Side {
+    played_by(whole, time, side) == (played_by(head, time, side) else played_by(tail, time, side))
+  } by {
+    just_one_plays(whole, time, side)
+    just_one_plays(head, time, side)
+    just_one_plays(tail, time, side)
+    if covering(head, time, side) is some(i) {
+      prove identical(whole[i], head[i])
+    } else if covering(tail, time, side) is some(i) {
+      prove identical(whole[head.size + i], tail[i])
+    } else {
+      prove covering(whole, time, side) is none
+    }
+  }
+}
+
+proof fn parting_shares_what_plays(
+  whole: [PlacedClip],
+  head: [PlacedClip],
+  tail: [PlacedClip],
+  at: Fraction,
+) {
+  require is_in_order(whole), head.size <= whole.size
+  require identical(head, whole[..head.size]), identical(tail, whole[head.size..])
+  require every placed in head { placed.end().at_most(at) }
+  require every placed in tail { at.at_most(placed.start()) }
+  claim is_in_order(head) and is_in_order(tail) and is_parted(whole, head, tail, at)
+
+  prove all_precede(head, tail)
+
+  joining_keeps_what_plays(head, tail, whole)
+  prove every time: Fraction, side: Side {
+    if is_past(at, time, side) {
+      played_by(head, time, side) is none
+    } else {
+      played_by(tail, time, side) is none
+    }
+  } by {
+    just_one_plays(head, time, side)
+    just_one_plays(tail, time, side)
+  }
+}
+
+// Whether `part` plays just what `before` did after so many spans, and before the next.
+spec fn is_part(before: [PlacedClip], part: [PlacedClip], spans: [Span], count: Int) -> Bool {
+  opaque
+
+  every time: Fraction, side: Side {
+    played_by(part, time, side)
+      == if is_between(spans, count, time, side) { played_by(before, time, side) } else { none }
+  }
+}
+
+// The same, but earlier by the length of those spans.
+spec fn is_moved_part(before: [PlacedClip], part: [PlacedClip], spans: [Span], count: Int) -> Bool {
+  opaque
+
+  require 0 <= count <= spans.size
+
+  every time: Fraction, side: Side {
+    played_by(part, time, side)
+      == if is_between(spans, count, time.plus(total_length(spans, count)), side) {
+        played_by(before, time.plus(total_length(spans, count)), side)
+      } else {
+        none
+      }
+  }
+}
+
+// Whether so many spans have been removed, and nothing plays yet from the next one on.
+spec fn is_closed_up(before: [PlacedClip], after: [PlacedClip], spans: [Span], count: Int) -> Bool {
+  opaque
+
+  require 0 <= count <= spans.size
+
+  every time: Fraction, side: Side {
+    played_by(after, time, side)
+      == if has_started(spans, count, time.plus(total_length(spans, count)), side) {
+        none
+      } else {
+        played_by(before, time_before(spans, count, time, side), side)
+      }
+  }
+}
+
+proof fn nothing_is_closed_up_yet(before: [PlacedClip], part: [PlacedClip], spans: [Span]) {
+  require is_part(before, part, spans, 0)
+  claim is_closed_up(before, part, spans, 0)
+
+  prove every time: Fraction { time.plus(total_length(spans, 0)) == time } by {
+    agree(raw(time).plus(raw(integer(0))), raw(time))
+  }
+}
+
+// So a track that plays nothing during some time has no clip there.
+proof fn clips_play_at_their_edges(clips: [PlacedClip], index: Int) {
+  require is_in_order(clips), 0 <= index < clips.size
+  claim played_by(clips, clips[index].start(), :just_after) is not none
+  claim played_by(clips, clips[index].end(), :just_before) is not none
+
+  placed = clips[index]
+  prove placed.covers(placed.start(), :just_after) and placed.covers(placed.end(), :just_before)
+  just_one_plays(clips, placed.start(), :just_after)
+  just_one_plays(clips, placed.end(), :just_before)
+}
+
+proof fn part_is_clear(before: [PlacedClip], part: [PlacedClip], spans: [Span], index: Int) {
+  require is_in_order(part), 0 <= index < spans.size, is_part(before, part, spans, index + 1)
+  claim every i, placed in part { spans[index].end.value().at_most(placed.start()) } by {
+    clips_play_at_their_edges(part, i)
+    prove is_between(spans, index + 1, placed.start(), :just_after)
+  }
+}
+
+proof fn part_has_moved(
+  before: [PlacedClip],
+  part: [PlacedClip],
+  moved: [PlacedClip],
+  spans: [Span],
+  index: Int,
+) {
+  require 0 <= index < spans.size, is_part(before, part, spans, index + 1)
+
+  spec from = spans[index].end.value()
+  spec total = total_length(spans, index + 1)
+  spec offset = integer(0).minus(total)
+
+  require is_shifted(part, moved, from, from.plus(offset))
+
+  claim is_moved_part(before, moved, spans, index + 1)
+
+  agree(raw(from).plus(raw(offset)).minus(raw(from)), raw(offset))
+  prove every time: Fraction, side: Side {
+    played_by(moved, time, side) == played_by(part, time.plus(total), side)
+  } by {
+    agree(raw(time).minus(raw(integer(0)).minus(raw(total))), raw(time).plus(raw(total)))
+    moving_keeps_sides(from, offset, time, side)
+  }
+}
+
+proof fn part_comes_later(
+  before: [PlacedClip],
+  done: [PlacedClip],
+  moved: [PlacedClip],
+  spans: [Span],
+  index: Int,
+) {
+  require is_in_order(done), is_in_order(moved), 0 <= index < spans.size
+  require is_closed_up(before, done, spans, index), is_moved_part(before, moved, spans, index + 1)
+  claim all_precede(done, moved)
+
+  (start, total) = (spans[index].start.value(), total_length(spans, index))
+  prove every i, placed in done { placed.end().plus(total).at_most(start) } by {
+    clips_play_at_their_edges(done, i)
+    prove not has_started(spans, index, placed.end().plus(total), :just_before)
+  }
+
+  prove every i, placed in moved { start.at_most(placed.start().plus(total)) } by {
+    clips_play_at_their_edges(moved, i)
+    one_more_span(spans, index, placed.start(), :just_after)
+    prove has_started(spans, index, placed.start().plus(total), :just_after)
+  }
+
+  prove every a in done {
+    every b in moved { a.end().at_most(b.start()) }
+  } by {
+    algebra.order_is_transitive(a.end().plus(total), start)
+    algebra.adding_keeps_order(a.end(), b.start(), total)
+  }
+}
+
+proof fn joining_closes_up(
+  before: [PlacedClip],
+  done: [PlacedClip],
+  moved: [PlacedClip],
+  after: [PlacedClip],
+  spans: [Span],
+  index: Int,
+) {
+  require are_apart(spans), 0 <= index < spans.size, is_joined(done, moved, after)
+  require is_closed_up(before, done, spans, index), is_moved_part(before, moved, spans, index + 1)
+  claim is_closed_up(before, after, spans, index + 1)
+
+  prove every time: Fraction, side: Side {
+    played_by(after, time, side)
+      == if has_started(spans, index + 1, time.plus(total_length(spans, index + 1)), side) {
+        none
+      } else {
+        played_by(before, time_before(spans, index + 1, time, side), side)
+      }
+  } by {
+    moves_by_all_or_is_earlier(spans, index, time, side)
+    one_more_span(spans, index, time, side)
+    edges_pass_in_order(spans, index)
+  }
+}
