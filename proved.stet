@@ -496,7 +496,6 @@ pub fn a_timecode_hides_nothing(
     (frame, other_frame) = (clock.tick_for(a, :floor), clock.tick_for(b, :floor))
     clock.timecode_names_its_frame(first.text, frame, drop_frame)
     clock.timecode_names_its_frame(second.text, other_frame, drop_frame)
-    ratio_equality(first.error.seconds, second.error.seconds)
     algebra.subtracting_twice(clock.time_of(frame), a.value())
     algebra.subtracting_twice(clock.time_of(frame), b.value())
   }

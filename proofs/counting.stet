@@ -2,7 +2,6 @@
 // shares no formula with the code.
 
 import ./fraction { Fraction, integer, quotient }
-import ./unreduced { Unreduced, agree, raw }
 
 // How many frames a timecode second has, and how many labels drop-frame skips in a minute.
 pub spec data Scheme { per_second: Int, skipped: Int }
@@ -40,11 +39,6 @@ pub proof fn unslowing(rate: Fraction, unslowed: Fraction) {
       fraction.is_quotient(integer(whole), 1001 * rate.top, 1000 * rate.bottom)
     }
   }
-
-  agree(raw(rate).times(raw(integer(1001))).over(raw(integer(1000))), Unreduced {
-    top: 1001 * rate.top,
-    bottom: 1000 * rate.bottom,
-  })
 }
 
 pub spec data Fields { hours: Int, minutes: Int, seconds: Int, frames: Int }

@@ -76,6 +76,8 @@ pub proof fn keeps_or_reverses_order(
   algebra.adding_keeps_order(a.minus(start), b.minus(start), start)
   (x, y) = (a.minus(start).times(speed), b.minus(start).times(speed))
   algebra.scaling_is_undone(a.minus(start), speed)
+
+  // Dividing by the speed takes y back to b, as it takes x back to a.
   algebra.scaling_is_undone(b.minus(start), speed)
   if speed.top < 0 {
     algebra.dividing_reverses_order(x, y, speed)

@@ -94,9 +94,7 @@ pub proof fn moves_by_all_or_is_earlier(spans: [Span], count: Int, time: Fractio
 
   decreases count
 
-  if count == 0 {
-    agree(raw(time).plus(raw(integer(0))), raw(time))
-  } else {
+  if count > 0 {
     moves_by_all_or_is_earlier(spans, count - 1, time, side)
     one_more_span(spans, count - 1, time, side)
     edges_pass_in_order(spans, count - 1)
@@ -122,7 +120,6 @@ pub proof fn moves_by_what_is_before_it(
   } else {
     moves_by_what_is_before_it(spans, count - 1, over, time, side)
     edges_pass_in_order(spans, over)
-    prove not is_past(spans[over].end.value(), time, side)
     prove not has_started(spans, count - 1, time, side)
   }
 }

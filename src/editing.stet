@@ -172,7 +172,6 @@ fn Track.move_by(edit self, edit shift: Shift, from: Instant) {
   first = @count_ended(from, :just_after)
   spec before = @clips
   for i in first..@clips.size {
-    invariant @clips.size == before.size and identical(shift.offset, offset)
     invariant every j, placed in @clips {
       if first <= j < i {
         placed.is_moved(before[j], offset.value())

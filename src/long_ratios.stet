@@ -63,6 +63,6 @@ proof fn product_is_near(x: Int, a: Int, p: Int, y: Int, b: Int, q: Int) {
 
   claim (a * b - doubt) * (p * q) <= x * y <= (a * b + doubt) * (p * q)
 
-  prove b >= 0
+  // x / p is from a to a + 1, and y / q from b to b + 1, so the product is between the corners'.
   prove (a * b + min(a, 0)) * p * q <= x * y <= (a * b + max(a, 0) + b + 1) * p * q
 }

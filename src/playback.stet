@@ -158,7 +158,7 @@ pub fn Track.play_out(self, clock: TickClock) -> List<Segment> fails TooLarge {
     }
 
     segments.push(Segment { placed, ticks: clock.snap_nearest(placed.span) })
-    prove segments.size == @stretches(i + 1).size by { unfold @stretches(i + 1) 1 }
+    prove segments.size == @stretches(i + 1).size
   }
 
   segments

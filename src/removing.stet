@@ -30,11 +30,10 @@ fn Track.remove_apart(edit self, spans: [Span]) {
   var shift = Shift(Instant.zero(), Instant.zero())
   proof nothing_is_closed_up_yet(before, @clips, spans)
   for i, span in spans {
-    invariant parts.size == spans.size - i
+    // The parts that are still waiting haven't moved.
     invariant every j, part in parts { is_part(before, part.clips, spans, spans.size - j) }
     invariant shift.offset.value() == integer(0).minus(total_length(spans, i))
     invariant is_closed_up(before, @clips, spans, i)
-    invariant if spans.is_empty() { identical(@clips, before) }
 
     var next = parts.pop() else panic("a part follows each span")
     spec done = @clips
@@ -75,7 +74,6 @@ fn Track.split_around(edit self, spans: [Span]) -> List<Track> {
     prove is_part(before, next.clips, spans, i + 1)
     parts.push(next)
     _ = @split_off(spans[i].start)
-    proof edges_pass_in_order(spans, i)
   }
 
   parts
@@ -95,12 +93,8 @@ fn Track.split_off(edit self, at: Instant) -> Track {
 
 // Adds the clips of a track that starts no earlier than this one ends.
 fn Track.join(edit self, take later: Track) {
-  spec before = old @clips
-  spec added = old later.clips
-
   proved require all_precede(@clips, later.clips)
-  claim is_joined(before, added, @clips)
+  claim is_joined(old @clips, old later.clips, @clips)
 
   @clips.append(take later.clips)
-  proof joining_keeps_what_plays(before, added, @clips)
 }

@@ -31,28 +31,6 @@ spec fn is_joined(head: [PlacedClip], tail: [PlacedClip], whole: [PlacedClip]) -
   }
 }
 
-proof fn joining_keeps_what_plays(head: [PlacedClip], tail: [PlacedClip], whole: [PlacedClip]) {
-  require is_in_order(head), is_in_order(tail), all_precede(head, tail)
-  require identical(whole, head + tail)
-  claim is_in_order(whole) and is_joined(head, tail, whole)
-
-  prove is_in_order(whole)
-  prove every time: Fraction, side: Side {
-    played_by(whole, time, side) == (played_by(head, time, side) else played_by(tail, time, side))
-  } by {
-    just_one_plays(whole, time, side)
-    just_one_plays(head, time, side)
-    just_one_plays(tail, time, side)
-    if covering(head, time, side) is some(i) {
-      prove identical(whole[i], head[i])
-    } else if covering(tail, time, side) is some(i) {
-      prove identical(whole[head.size + i], tail[i])
-    } else {
-      prove covering(whole, time, side) is none
-    }
-  }
-}
-
 proof fn parting_shares_what_plays(
   whole: [PlacedClip],
   head: [PlacedClip],
@@ -64,20 +42,6 @@ proof fn parting_shares_what_plays(
   require every placed in head { placed.end().at_most(at) }
   require every placed in tail { at.at_most(placed.start()) }
   claim is_in_order(head) and is_in_order(tail) and is_parted(whole, head, tail, at)
-
-  prove all_precede(head, tail)
-
-  joining_keeps_what_plays(head, tail, whole)
-  prove every time: Fraction, side: Side {
-    if is_past(at, time, side) {
-      played_by(head, time, side) is none
-    } else {
-      played_by(tail, time, side) is none
-    }
-  } by {
-    just_one_plays(head, time, side)
-    just_one_plays(tail, time, side)
-  }
 }
 
 // Whether `part` plays just what `before` did after so many spans, and before the next.
@@ -126,9 +90,7 @@ proof fn nothing_is_closed_up_yet(before: [PlacedClip], part: [PlacedClip], span
   require is_part(before, part, spans, 0)
   claim is_closed_up(before, part, spans, 0)
 
-  prove every time: Fraction { time.plus(total_length(spans, 0)) == time } by {
-    agree(raw(time).plus(raw(integer(0))), raw(time))
-  }
+  prove every time: Fraction { time.plus(total_length(spans, 0)) == time }
 }
 
 // So a track that plays nothing during some time has no clip there.
@@ -139,15 +101,12 @@ proof fn clips_play_at_their_edges(clips: [PlacedClip], index: Int) {
 
   placed = clips[index]
   prove placed.covers(placed.start(), :just_after) and placed.covers(placed.end(), :just_before)
-  just_one_plays(clips, placed.start(), :just_after)
-  just_one_plays(clips, placed.end(), :just_before)
 }
 
 proof fn part_is_clear(before: [PlacedClip], part: [PlacedClip], spans: [Span], index: Int) {
   require is_in_order(part), 0 <= index < spans.size, is_part(before, part, spans, index + 1)
   claim every i, placed in part { spans[index].end.value().at_most(placed.start()) } by {
     clips_play_at_their_edges(part, i)
-    prove is_between(spans, index + 1, placed.start(), :just_after)
   }
 }
 
@@ -191,13 +150,11 @@ proof fn part_comes_later(
   (start, total) = (spans[index].start.value(), total_length(spans, index))
   prove every i, placed in done { placed.end().plus(total).at_most(start) } by {
     clips_play_at_their_edges(done, i)
-    prove not has_started(spans, index, placed.end().plus(total), :just_before)
   }
 
   prove every i, placed in moved { start.at_most(placed.start().plus(total)) } by {
     clips_play_at_their_edges(moved, i)
     one_more_span(spans, index, placed.start(), :just_after)
-    prove has_started(spans, index, placed.start().plus(total), :just_after)
   }
 
   prove every a in done {

@@ -137,7 +137,7 @@ pub fn TickClock.snap_inward(self, span: Span) -> Snapped? fails TooLarge {
   proof {
     // Both edges are now ticks that the span reaches, so a failure can only name one of those.
     @reaches_between_roundings(span, start)
-    @reaches_between_roundings(span, end)
+    @reaches_between_roundings(span, end)  // The argument is the same at the end.
   }
 
   @between(@round(span.start, :ceiling), @round(span.end, :floor))

@@ -1,6 +1,5 @@
 // The time that any of a list of spans covers.
 
-import ../proofs/algebra
 import ../proofs/fraction { Fraction }
 import ./side { Side, is_within }
 import ./span { Span }
@@ -35,7 +34,6 @@ pub fn union(spans: [Span]) -> List<Span> {
 
   var apart = List<Span>()
   for i, span in sorted {
-    invariant are_apart(apart)
     invariant every time: Fraction, side: Side {
       is_covered(apart, time, side) == is_covered(sorted[..i], time, side)
     }

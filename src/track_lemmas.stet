@@ -263,6 +263,6 @@ pub proof fn Track.ticks_follow_snapping(self, clock: TickClock, index: Int, tic
         == is_past(placed.end(), middle, :just_before)
   } by {
     clock.middles_decide_nearest(placed.start(), tick)
-    clock.middles_decide_nearest(placed.end(), tick)
+    clock.middles_decide_nearest(placed.end(), tick)  // The end snaps just as the start does.
   }
 }
