@@ -167,7 +167,7 @@ gives the instant at which that frame starts. A frame is one tick, and lasts unt
 - **`drop_frame: true`** skips labels, and never frames, and puts a semicolon before the frames. At
   30000/1001 it skips 00 and 01 in the first second of each minute, except minutes 00, 10, 20, 30,
   40 and 50. At 60000/1001 it skips 00 to 03. No other rate has it.
-- **Reading takes text with a semicolon as drop-frame.** It accepts only what could have been
+- **Reading takes text with a semicolon anywhere as drop-frame.** It accepts only what could be
   written for that clock, so not a skipped label, "1:00:00:00" or "-00:00:00:00".
 
 | Failure | What's at fault, if nothing above it is |
@@ -177,7 +177,7 @@ gives the instant at which that frame starts. A frame is one tick, and lasts unt
 | `TooLarge` | The frame's number, which doesn't fit an Int |
 
 Each call takes about 1 µs. Hours may have any number of digits, and it takes 0.1 s to find that a
-million are too large.
+million are too large. The failure's message then has them all.
 
 ## What's proved
 These hold for all counts and rates, of any size. The claims are written in the school arithmetic of
@@ -208,8 +208,9 @@ proofs/fraction.stet, and the laws about several calls are in proved.stet.
   A Ratio of any size reads back from `bytes.encode`.
 
 And of tracks:
-- A clip is refused just when its span is empty or its speed is zero. A track's clips are in order
-  and never overlap. None is empty, and each lasts just long enough to play its part of the source.
+- A clip is refused just when its span is empty or its speed is zero, and as empty if it's both. A
+  track's clips are in order and never overlap. None is empty, and each lasts just long enough to
+  play its part of the source.
 - Each edit leaves the right name, clock, speed and source instant playing, both at and just before
   every instant. What it doesn't clear plays as it did, moved by exactly the time that was inserted
   or removed before it. A cut adds one clip if it's inside one, and otherwise changes nothing.
