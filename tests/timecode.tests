@@ -100,6 +100,12 @@ test "drop-frame changes the label, and not the error" {
   expect described(ntsc.timecode(seconds(3003, 50), drop_frame: true)) == "00:01:00;02 exact 0s"
 }
 
+test "a whole number of seconds is inexact at a slowed rate, on both sides of the origin" {
+  expect described(film.timecode(seconds(3600))) == "00:59:56:09 inexact -229/8000s"
+  expect described(fast_ntsc.timecode(seconds(-60), drop_frame: true))
+    == "-00:00:59;57 inexact -199/20000s"
+}
+
 test "timecode counts from the clock's origin" {
   tape = TickClock(Rate(25), origin: Instant(-36_000, Rate(1)))
   expect tape.timecode(Instant.zero()).text == "10:00:00:00"
@@ -141,6 +147,14 @@ test "each frame that fits an Int has a timecode, and the next is too large" {
   expect pal.timecode(late) fails TooLarge(e) and "{e.count}" == "9223372036854775808"
   expect pal.timecode(early) fails TooLarge(e) and "{e.count}" == "-9223372036854775809"
   expect TickClock(audio).timecode(late) fails NoTimecode { .. }
+}
+
+test "the highest frame lasts until the next, and just before the lowest is too large" {
+  half_a_frame = Length(1, Rate(50))
+  expect described(pal.timecode(pal.instant(Int.max_value()).plus(half_a_frame)))
+    == "102481911520608:37:12:07 inexact -1/50s"
+  expect pal.timecode(pal.instant(Int.min_value()).minus(half_a_frame)) fails TooLarge(e)
+    and "{e.count}" == "-9223372036854775809"
 }
 
 test "a timecode that's read can be counted at another rate" {

@@ -128,6 +128,22 @@ test "a reversed clip shows just its own frames" {
   expect shown(track_of([clip("A", film, 0, 8, speed: -2)]), film, 0, 3) == "A7 A5 A3 A1"
 }
 
+test "a reversed clip at half speed shows each frame twice" {
+  track = track_of([Clip("A", pal, pal.span(0, 3), Ratio(-1, 2))])
+  expect shown(track, pal, 0, 6) == "A2 A2 A1 A1 A0 A0 -"
+  expect errors(track, pal, 0, 5) == "0s 1/25s 0s 1/25s 0s 1/25s"
+}
+
+test "edges that are halfway between ticks go to the later ones, and so do the frames" {
+  (track, screen) = (track_of([clip("A", pal, 0, 3)]), TickClock(Rate(25), seconds(1, 50)))
+  expect listed(track, screen) == "A 0..3"
+
+  ticks = track.play_out(screen)[0].ticks
+  expect ticks.start.error == Length(1, Rate(50)) and ticks.end.error == Length(1, Rate(50))
+  expect shown(track, screen, -1, 3) == "- A0 A1 A2 -"
+  expect errors(track, screen, 0, 2) == "1/50s 1/50s 1/50s"
+}
+
 test "film is pulled down to 60 ticks a second" {
   (track, screen) = (track_of([clip("A", film, 0, 4)]), TickClock(Rate(60)))
   expect shown(track, screen, 0, 9) == "A0 A0 A0 A1 A1 A2 A2 A2 A3 A3"
@@ -192,6 +208,40 @@ test "many spans are removed once, in any order, by where they were" {
   frames = [(12, 14), (2, 5), (4, 6), (6, 7), (9, 9), (12, 14)]
   track.remove_all(frames.map(((start, end)) => pal.span(start, end)))
   expect track == track_of([clip("A", pal, 0, 2), clip("A", pal, 7, 12), clip("A", pal, 14, 20)])
+}
+
+test "spans past the end, in a gap and before zero are removed like any others" {
+  var track = track_of([clip("A", pal, 0, 4)])
+  track.overwrite(clip("B", pal, 0, 4), at: pal.instant(10))
+  track.remove_all([pal.span(20, 30), pal.span(5, 7), pal.span(-3, -1)])
+  expect listed(track, pal) == "A -2..2, gap 2..6, B 6..10"
+}
+
+test "removing spans from a reversed clip leaves its pieces in reverse" {
+  var track = track_of([clip("A", pal, 100, 110, speed: -1)])
+  track.remove_all([pal.span(6, 8), pal.span(1, 3)])
+  expect track.clips.map(placed => placed.clip.source)
+    == [pal.span(109, 110), pal.span(104, 107), pal.span(100, 102)]
+  expect shown(track, pal, -1, 6) == "- A109 A106 A105 A104 A101 A100 -"
+  expect errors(track, pal, 0, 5) == "0s 0s 0s 0s 0s 0s"
+}
+
+test "once spans have removed every clip, appending starts at zero" {
+  var track = Track()
+  track.overwrite(clip("A", pal, 0, 10), at: pal.instant(5))
+  track.remove_all([pal.span(9, 15), pal.span(5, 9)])
+  expect track.clips.is_empty()
+
+  track.append(clip("B", pal, 0, 2))
+  expect listed(track, pal) == "B 0..2"
+}
+
+test "removing two half frames moves the rest by one whole frame" {
+  var track = track_of([clip("A", pal, 0, 10)])
+  track.remove_all([Span(seconds(1, 50), seconds(1, 25)), Span(seconds(9, 50), seconds(1, 5))])
+  expect listed(track, pal) == "A 0..1, A 1..4, A 4..9"
+  expect shown(track, pal, 0, 8) == "A0 A1 A2 A3 A5 A6 A7 A8 A9"
+  expect errors(track, pal, 0, 8) == "0s 1/50s 1/50s 1/50s 0s 0s 0s 0s 0s"
 }
 
 test "removing no spans, or just empty ones, changes nothing" {
