@@ -6,7 +6,7 @@ import ./proofs/algebra
 import ./proofs/fraction { integer }
 import ./proofs/spelling { longest_half }
 import ./src/clip { Clip }
-import ./src/closing_up { is_between, total_length }
+import ./src/closing_up { is_kept_after, total_length }
 import ./src/instant { Instant }
 import ./src/length { Length }
 import ./src/rate { Rate }
@@ -388,12 +388,12 @@ pub fn what_is_kept_moves_by_the_time_removed_before_it(
   edited.remove_all(spans)
   removed = union(spans)
   spec time = instant.value()
-  proof if is_between(removed, count, time, side) {
+  proof if is_kept_after(removed, count, time, side) {
     closing_up.moves_by_what_is_before_it(removed, removed.size, count, time, side)
   }
 
   proof_only(
-    not is_between(removed, count, time, side)
+    not is_kept_after(removed, count, time, side)
       or edited.plays(time.minus(total_length(removed, count)), side) == track.plays(time, side)
   )
 }

@@ -1,4 +1,5 @@
-// Where each time goes when spans that are apart are removed. None of this is compiled.
+// Where each time goes when spans that are apart are removed. None of this is compiled. The top
+// of removing.stet says how it fits in.
 
 import ../proofs/algebra
 import ../proofs/fraction { Fraction, integer }
@@ -33,8 +34,9 @@ pub spec fn has_started(spans: [Span], index: Int, time: Fraction, side: Side) -
   0 <= index < spans.size and is_past(spans[index].start.value(), time, side)
 }
 
-// Whether just so many spans are over, and the next hasn't started.
-pub spec fn is_between(spans: [Span], count: Int, time: Fraction, side: Side) -> Bool {
+// Whether a time is in the section that's kept after so many spans: those are over, and the next
+// hasn't started.
+pub spec fn is_kept_after(spans: [Span], count: Int, time: Fraction, side: Side) -> Bool {
   0 <= count <= spans.size
     and (count == 0 or is_past(spans[count - 1].end.value(), time, side))
     and not has_started(spans, count, time, side)
@@ -109,7 +111,7 @@ pub proof fn moves_by_what_is_before_it(
   time: Fraction,
   side: Side,
 ) {
-  require are_apart(spans), is_between(spans, over, time, side), over <= count <= spans.size
+  require are_apart(spans), is_kept_after(spans, over, time, side), over <= count <= spans.size
   claim time_before(spans, count, time.minus(total_length(spans, over)), side) == time
   decreases count
 

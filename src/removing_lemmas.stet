@@ -1,9 +1,13 @@
-// Why taking a track apart around some spans, and joining the parts up again, removes just those.
+// Why splitting a track into sections, and joining them up again, removes just the spans between
+// them. The top of removing.stet says how this fits in.
+//
+// `remove_apart` takes each section through three states. It's split off (`is_section`), it's moved
+// (`is_in_final_place`), and it's joined on to those before it (`is_closed_up`).
 
 part of track
 
 // Whether one track plays what another did before a time, and a second plays the rest.
-spec fn is_parted(
+spec fn are_head_and_tail(
   whole: [PlacedClip],
   head: [PlacedClip],
   tail: [PlacedClip],
@@ -31,7 +35,7 @@ spec fn is_joined(head: [PlacedClip], tail: [PlacedClip], whole: [PlacedClip]) -
   }
 }
 
-proof fn parting_shares_what_plays(
+proof fn head_and_tail_share_what_plays(
   whole: [PlacedClip],
   head: [PlacedClip],
   tail: [PlacedClip],
@@ -41,28 +45,33 @@ proof fn parting_shares_what_plays(
   require identical(head, whole[..head.size]), identical(tail, whole[head.size..])
   require every placed in head { placed.end().at_most(at) }
   require every placed in tail { at.at_most(placed.start()) }
-  claim is_in_order(head) and is_in_order(tail) and is_parted(whole, head, tail, at)
+  claim is_in_order(head) and is_in_order(tail) and are_head_and_tail(whole, head, tail, at)
 }
 
-// Whether `part` plays just what `before` did after so many spans, and before the next.
-spec fn is_part(before: [PlacedClip], part: [PlacedClip], spans: [Span], count: Int) -> Bool {
+// Whether `section` plays just what `before` did after so many spans, and before the next.
+spec fn is_section(before: [PlacedClip], section: [PlacedClip], spans: [Span], count: Int) -> Bool {
   opaque
 
   every time: Fraction, side: Side {
-    played_by(part, time, side)
-      == if is_between(spans, count, time, side) { played_by(before, time, side) } else { none }
+    played_by(section, time, side)
+      == if is_kept_after(spans, count, time, side) { played_by(before, time, side) } else { none }
   }
 }
 
-// The same, but earlier by the length of those spans.
-spec fn is_moved_part(before: [PlacedClip], part: [PlacedClip], spans: [Span], count: Int) -> Bool {
+// Whether `section` plays the same, but earlier by the total length of those spans.
+spec fn is_in_final_place(
+  before: [PlacedClip],
+  section: [PlacedClip],
+  spans: [Span],
+  count: Int,
+) -> Bool {
   opaque
 
   require 0 <= count <= spans.size
 
   every time: Fraction, side: Side {
-    played_by(part, time, side)
-      == if is_between(spans, count, time.plus(total_length(spans, count)), side) {
+    played_by(section, time, side)
+      == if is_kept_after(spans, count, time.plus(total_length(spans, count)), side) {
         played_by(before, time.plus(total_length(spans, count)), side)
       } else {
         none
@@ -86,9 +95,9 @@ spec fn is_closed_up(before: [PlacedClip], after: [PlacedClip], spans: [Span], c
   }
 }
 
-proof fn nothing_is_closed_up_yet(before: [PlacedClip], part: [PlacedClip], spans: [Span]) {
-  require is_part(before, part, spans, 0)
-  claim is_closed_up(before, part, spans, 0)
+proof fn nothing_is_closed_up_yet(before: [PlacedClip], section: [PlacedClip], spans: [Span]) {
+  require is_section(before, section, spans, 0)
+  claim is_closed_up(before, section, spans, 0)
 
   prove every time: Fraction { time.plus(total_length(spans, 0)) == time }
 }
@@ -103,40 +112,47 @@ proof fn clips_play_at_their_edges(clips: [PlacedClip], index: Int) {
   prove placed.covers(placed.start(), :just_after) and placed.covers(placed.end(), :just_before)
 }
 
-proof fn part_is_clear(before: [PlacedClip], part: [PlacedClip], spans: [Span], index: Int) {
-  require is_in_order(part), 0 <= index < spans.size, is_part(before, part, spans, index + 1)
-  claim every i, placed in part { spans[index].end.value().at_most(placed.start()) } by {
-    clips_play_at_their_edges(part, i)
+proof fn section_starts_after_its_span(
+  before: [PlacedClip],
+  section: [PlacedClip],
+  spans: [Span],
+  index: Int,
+) {
+  require is_in_order(section),
+    0 <= index < spans.size,
+    is_section(before, section, spans, index + 1)
+  claim every i, placed in section { spans[index].end.value().at_most(placed.start()) } by {
+    clips_play_at_their_edges(section, i)
   }
 }
 
-proof fn part_has_moved(
+proof fn moving_puts_it_in_place(
   before: [PlacedClip],
-  part: [PlacedClip],
+  section: [PlacedClip],
   moved: [PlacedClip],
   spans: [Span],
   index: Int,
 ) {
-  require 0 <= index < spans.size, is_part(before, part, spans, index + 1)
+  require 0 <= index < spans.size, is_section(before, section, spans, index + 1)
 
   spec from = spans[index].end.value()
   spec total = total_length(spans, index + 1)
   spec offset = integer(0).minus(total)
 
-  require is_shifted(part, moved, from, from.plus(offset))
+  require is_shifted(section, moved, from, from.plus(offset))
 
-  claim is_moved_part(before, moved, spans, index + 1)
+  claim is_in_final_place(before, moved, spans, index + 1)
 
   agree(raw(from).plus(raw(offset)).minus(raw(from)), raw(offset))
   prove every time: Fraction, side: Side {
-    played_by(moved, time, side) == played_by(part, time.plus(total), side)
+    played_by(moved, time, side) == played_by(section, time.plus(total), side)
   } by {
     agree(raw(time).minus(raw(integer(0)).minus(raw(total))), raw(time).plus(raw(total)))
     moving_keeps_sides(from, offset, time, side)
   }
 }
 
-proof fn part_comes_later(
+proof fn section_follows_the_others(
   before: [PlacedClip],
   done: [PlacedClip],
   moved: [PlacedClip],
@@ -144,7 +160,8 @@ proof fn part_comes_later(
   index: Int,
 ) {
   require is_in_order(done), is_in_order(moved), 0 <= index < spans.size
-  require is_closed_up(before, done, spans, index), is_moved_part(before, moved, spans, index + 1)
+  require is_closed_up(before, done, spans, index),
+    is_in_final_place(before, moved, spans, index + 1)
   claim all_precede(done, moved)
 
   (start, total) = (spans[index].start.value(), total_length(spans, index))
@@ -174,7 +191,8 @@ proof fn joining_closes_up(
   index: Int,
 ) {
   require are_apart(spans), 0 <= index < spans.size, is_joined(done, moved, after)
-  require is_closed_up(before, done, spans, index), is_moved_part(before, moved, spans, index + 1)
+  require is_closed_up(before, done, spans, index),
+    is_in_final_place(before, moved, spans, index + 1)
   claim is_closed_up(before, after, spans, index + 1)
 
   prove every time: Fraction, side: Side {

@@ -1,4 +1,5 @@
 import ../proofs/algebra
+import ../proofs/fraction { integer }
 import ../proofs/unreduced { agree, raw }
 import ./instant { Instant }
 import ./length { Length }
@@ -23,6 +24,13 @@ pub fn Shift.new(take from: Instant, take to: Instant) -> Shift {
 
   proof algebra.adding_a_difference(from.value(), to.value())
   Shift { offset: to.since(from), from, to }
+}
+
+// Moves nothing, until something is taken off.
+pub fn Shift.zero() -> Shift {
+  claim result.offset.value() == integer(0)
+
+  Shift(Instant.zero(), Instant.zero())
 }
 
 // Makes the offset less by this much.

@@ -1,4 +1,4 @@
-// The time that any of a list of spans covers.
+// The time that any of a list of spans covers. Finding it is the first step in removing.stet.
 
 import ../proofs/fraction { Fraction }
 import ./side { Side, is_within }

@@ -6,7 +6,7 @@ import ../proofs/line
 import ../proofs/unreduced { agree, raw }
 import ./clip { Clip, Playback }
 import ./closing_up {
-  edges_pass_in_order, has_started, is_between, moves_by_all_or_is_earlier, offset_grows,
+  edges_pass_in_order, has_started, is_kept_after, moves_by_all_or_is_earlier, offset_grows,
   one_more_span, time_before, total_length,
 }
 import ./instant { Instant }
