@@ -79,7 +79,8 @@ pub fn Track.remove(edit self, span: Span) {
   if span.is_empty() { return }
 
   @lift(span)
-  @move(from: span.end, to: span.start)
+  var shift = Shift(from: span.end, to: span.start)
+  @move_by(edit shift, from: span.end)
 }
 
 // Puts a clip at an instant, in place of whatever played during it.
@@ -120,7 +121,8 @@ pub fn Track.insert(edit self, take clip: Clip, at: Instant) {
   proof agree(raw(start).plus(raw(length)).minus(raw(start)), raw(length))
   placed = PlacedClip(clip, at)
   @cut(at)
-  @move(from: at, to: placed.span.end)
+  var shift = Shift(from: at, to: placed.span.end)
+  @move_by(edit shift, from: at)
   @fill(placed)
 }
 
@@ -140,18 +142,6 @@ fn Track.fill(edit self, take placed: PlacedClip) {
   spec before = @clips
   @clips.insert(index, placed)
   proof filling_keeps_order(before, @clips, index)
-}
-
-// Moves everything from one instant on, so that it's from another.
-fn Track.move(edit self, from: Instant, to: Instant) {
-  proved require is_clear(@clips, from.value(), from.value())
-    and is_clear(@clips, to.value(), from.value())
-  claim is_clear(@clips, from.value(), to.value())
-  claim is_shifted(old @clips, @clips, from.value(), to.value())
-
-  var shift = Shift(from, to)
-  proof algebra.adding_a_difference(from.value(), to.value())
-  @move_by(edit shift, from)
 }
 
 // Moves everything from an instant on by the shift's offset.

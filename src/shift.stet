@@ -21,6 +21,7 @@ fn is_long(length: Length) -> Bool { length.seconds.is_longer_than(short_bits) }
 
 pub fn Shift.new(take from: Instant, take to: Instant) -> Shift {
   claim result.offset.value() == to.value().minus(from.value())
+  claim from.value().plus(result.offset.value()) == to.value()
 
   proof algebra.adding_a_difference(from.value(), to.value())
   Shift { offset: to.since(from), from, to }
