@@ -19,6 +19,15 @@ pub spec fn Track.is_found(
     and tick == placed.playback(time).tick(side)
 }
 
+// Whether an answer is what plays on one side of a time. It's none just when no clip plays there,
+// and its source tick is never wholly outside the part that the clip uses.
+pub spec fn Track.is_playing(self, time: Fraction, side: Side, answer: Playing?) -> Bool {
+  found = answer else return covering(@clips, time, side) is none
+  @is_found(time, side, found.placed, found.source_tick)
+    and found.source_instant.value() == found.placed.source_at(time)
+    and found.placed.clip.reaches(found.source_tick)
+}
+
 // Whether this source tick is the one that's playing, and an Int can't hold it.
 pub spec fn Track.is_too_large(self, time: Fraction, side: Side, tick: Int) -> Bool {
   @plays(time, side) is some(playback) and tick == playback.tick(side) and not fits_int(tick)
@@ -30,15 +39,7 @@ pub fn Track.at(self, instant: Instant) -> Playing? fails TooLarge {
   spec time = instant.value()
 
   claim if fails TooLarge(e) { @is_too_large(time, :just_after, e.count.value()) }
-  claim if succeeds {
-    (result is none) == (covering(@clips, time, :just_after) is none)
-  }
-
-  claim if succeeds and result is some(found) {
-    @is_found(time, :just_after, found.placed, found.source_tick)
-      and found.source_instant.value() == found.placed.source_at(time)
-      and found.placed.clip.reaches(found.source_tick)
-  }
+  claim if succeeds { @is_playing(time, :just_after, result) }
 
   @playing(instant, :just_after)
 }
@@ -79,12 +80,7 @@ fn Track.playing(self, instant: Instant, side: Side) -> Playing? fails TooLarge 
   spec time = instant.value()
 
   claim if fails TooLarge(e) { @is_too_large(time, side, e.count.value()) }
-  claim if succeeds { (result is none) == (covering(@clips, time, side) is none) }
-  claim if succeeds and result is some(found) {
-    @is_found(time, side, found.placed, found.source_tick)
-      and found.source_instant.value() == found.placed.source_at(time)
-      and found.placed.clip.reaches(found.source_tick)
-  }
+  claim if succeeds { @is_playing(time, side, result) }
 
   proof just_one_plays(@clips, time, side)
   placed = try @clips.get(@count_ended(instant, side))

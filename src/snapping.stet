@@ -32,25 +32,33 @@ pub spec fn TickClock.middle_of(self, tick: Int) -> Fraction {
   @time_at(integer(tick).plus(quotient(1, 2)))
 }
 
-// Whether `snapped` runs between these two ticks, and tells the truth about how far `span` moved.
-pub spec fn TickClock.is_snapped(self, span: Span, snapped: Snapped, start: Int, end: Int) -> Bool {
-  snapped.start.count == start
-    and snapped.end.count == end
-    and snapped.span.start.value() == @time_of(start)
-    and snapped.span.end.value() == @time_of(end)
-    and snapped.start.error.value() == @time_of(start).minus(span.start.value())
-    and snapped.end.error.value() == @time_of(end).minus(span.end.value())
-}
-
-// Whether `snapped` is the time from `start` to `end`, moved to the nearest ticks.
-pub spec fn TickClock.is_nearest(self, start: Fraction, end: Fraction, snapped: Snapped) -> Bool {
-  (first, last) = (rounded(@position(start), :nearest), rounded(@position(end), :nearest))
+// Whether `snapped` runs from tick `first` to tick `last`, and tells the truth about how far its
+// edges moved from `start` and `end`.
+spec fn TickClock.is_on_ticks(
+  self,
+  snapped: Snapped,
+  first: Int,
+  last: Int,
+  start: Fraction,
+  end: Fraction,
+) -> Bool {
   snapped.start.count == first
     and snapped.end.count == last
     and snapped.span.start.value() == @time_of(first)
     and snapped.span.end.value() == @time_of(last)
     and snapped.start.error.value() == @time_of(first).minus(start)
     and snapped.end.error.value() == @time_of(last).minus(end)
+}
+
+// Whether `snapped` is `span`, moved to these two ticks.
+pub spec fn TickClock.is_snapped(self, span: Span, snapped: Snapped, start: Int, end: Int) -> Bool {
+  @is_on_ticks(snapped, start, end, span.start.value(), span.end.value())
+}
+
+// Whether `snapped` is the time from `start` to `end`, moved to the nearest ticks.
+pub spec fn TickClock.is_nearest(self, start: Fraction, end: Fraction, snapped: Snapped) -> Bool {
+  (first, last) = (rounded(@position(start), :nearest), rounded(@position(end), :nearest))
+  @is_on_ticks(snapped, first, last, start, end)
 }
 
 // Moves each edge to its nearest tick. Spans that touched still touch, and one that's shorter than
