@@ -8,15 +8,13 @@ import ./side { Side, is_past, moving_keeps_sides }
 import ./span { Span }
 import ./span_union { are_apart }
 
-pub spec fn length_of(span: Span) -> Fraction { span.end.value().minus(span.start.value()) }
-
 // How long the first so many spans last.
 pub spec fn total_length(spans: [Span], count: Int) -> Fraction {
   require 0 <= count <= spans.size
   decreases count
 
   if count == 0 { return integer(0) }
-  total_length(spans, count - 1).plus(length_of(spans[count - 1]))
+  total_length(spans, count - 1).plus(spans[count - 1].duration())
 }
 
 // Where a time was before the first so many spans were removed. Each is put back in turn.
@@ -26,7 +24,7 @@ pub spec fn time_before(spans: [Span], count: Int, time: Fraction, side: Side) -
 
   if count == 0 { return time }
   (span, then) = (spans[count - 1], time_before(spans, count - 1, time, side))
-  if is_past(span.start.value(), then, side) { then.plus(length_of(span)) } else { then }
+  if is_past(span.start.value(), then, side) { then.plus(span.duration()) } else { then }
 }
 
 // Whether there's a span at this index, and it has started.
@@ -55,11 +53,11 @@ pub proof fn edges_pass_in_order(spans: [Span], index: Int) {
 
 pub proof fn offset_grows(spans: [Span], index: Int) {
   require 0 <= index < spans.size
-  claim integer(0).minus(total_length(spans, index)).minus(length_of(spans[index]))
+  claim integer(0).minus(total_length(spans, index)).minus(spans[index].duration())
     == integer(0).minus(total_length(spans, index + 1))
 
   (zero, total, length) =
-    (raw(integer(0)), raw(total_length(spans, index)), raw(length_of(spans[index])))
+    (raw(integer(0)), raw(total_length(spans, index)), raw(spans[index].duration()))
   agree(zero.minus(total).minus(length), zero.minus(total.plus(length)))
 }
 
@@ -70,11 +68,11 @@ pub proof fn one_more_span(spans: [Span], index: Int, time: Fraction, side: Side
   spec without = time.plus(total_length(spans, index))
   spec restored = time.plus(total_length(spans, index + 1))
 
-  claim restored == without.plus(length_of(spans[index]))
+  claim restored == without.plus(spans[index].duration())
   claim is_past(spans[index].end.value(), restored, side)
     == has_started(spans, index, without, side)
 
-  (start, length) = (spans[index].start.value(), length_of(spans[index]))
+  (start, length) = (spans[index].start.value(), spans[index].duration())
   algebra.plus_regroups(time, total_length(spans, index), length)
   algebra.adding_a_difference(start, spans[index].end.value())
   algebra.adding_is_undone(without, length)

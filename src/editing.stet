@@ -35,8 +35,7 @@ pub fn Track.lift(edit self, span: Span) {
   spec end = span.end.value()
 
   claim every time: Fraction, side: Side {
-    @plays(time, side)
-      == if is_within(start, end, time, side) { none } else { (old self).plays(time, side) }
+    @plays(time, side) == if span.covers(time, side) { none } else { (old self).plays(time, side) }
   }
 
   claim if start.below(end) { is_clear(@clips, start, end) } else { identical(@clips, old @clips) }
@@ -66,12 +65,12 @@ pub fn Track.remove(edit self, span: Span) {
   claim every time: Fraction, side: Side {
     @plays(time, side)
       == if is_past(start, time, side) {
-        (old self).plays(time.plus(end.minus(start)), side)
+        (old self).plays(time.plus(span.duration()), side)
       } else {
         (old self).plays(time, side)
       }
   } by {
-    removing_regroups(start, end, time, side)
+    removing_regroups(span, time, side)
   }
 
   claim start.below(end) or identical(@clips, old @clips)

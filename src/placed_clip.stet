@@ -4,7 +4,7 @@ import ../proofs/line { along }
 import ./clip { Clip, Playback }
 import ./instant { Instant }
 import ./shift { Shift }
-import ./side { Side, is_within }
+import ./side { Side }
 import ./span { Span }
 
 // A clip on a track, and the span of the track in which it plays.
@@ -22,9 +22,7 @@ pub spec fn PlacedClip.source_at(self, time: Fraction) -> Fraction {
   along(@start(), @clip.first(), @clip.speed.value(), time)
 }
 
-pub spec fn PlacedClip.covers(self, time: Fraction, side: Side) -> Bool {
-  is_within(@start(), @end(), time, side)
-}
+pub spec fn PlacedClip.covers(self, time: Fraction, side: Side) -> Bool { @span.covers(time, side) }
 
 pub spec fn PlacedClip.playback(self, time: Fraction) -> Playback { @clip.playback(@start(), time) }
 
@@ -112,13 +110,7 @@ internal proof fn PlacedClip.plays_just_its_part(self, time: Fraction, side: Sid
   line.starts_at_first(@start(), first, speed)
   line.keeps_or_reverses_order(@start(), first, speed, @start(), time)
   line.keeps_or_reverses_order(@start(), first, speed, time, @end())
-  source_side = @playback(time).source_side(side)
-  prove is_within(
-    @clip.source.start.value(),
-    @clip.source.end.value(),
-    @source_at(time),
-    source_side,
-  )
+  prove @clip.source.covers(@source_at(time), @playback(time).source_side(side))
 }
 
 // Two pieces that play the same at one time reach each of the source's times together.

@@ -3,6 +3,7 @@ import ../proofs/fraction { Fraction, integer }
 import ./instant { Instant }
 import ./length { Length }
 import ./rate { Rate }
+import ./side { Side, is_within }
 
 // The time from `start` up to `end`. It doesn't include `end`, so spans that touch share nothing.
 pub type Span { pub readonly start: Instant, pub readonly end: Instant }
@@ -20,9 +21,15 @@ pub EndsBeforeStart is Shown {
   fn text(self) -> Text { "a span can't end before it starts" }
 }
 
-pub spec fn Span.holds(self, time: Fraction) -> Bool {
-  @start.value().at_most(time) and time.below(@end.value())
+// Whether it includes one side of a time.
+pub spec fn Span.covers(self, time: Fraction, side: Side) -> Bool {
+  is_within(@start.value(), @end.value(), time, side)
 }
+
+// A span has its start and not its end, so it holds a time if it covers what's just after.
+pub spec fn Span.holds(self, time: Fraction) -> Bool { @covers(time, :just_after) }
+
+pub spec fn Span.duration(self) -> Fraction { @end.value().minus(@start.value()) }
 
 pub fn Span.new(take start: Instant, take end: Instant) -> Span fails EndsBeforeStart {
   claim fails == end.value().below(start.value())
@@ -55,7 +62,7 @@ pub fn Span.between(take a: Instant, take b: Instant) -> Span {
 }
 
 pub fn Span.length(self) -> Length {
-  claim result.value() == @end.value().minus(@start.value())
+  claim result.value() == @duration()
 
   @end.since(@start)
 }

@@ -1,17 +1,13 @@
 // The time that any of a list of spans covers. Finding it is the first step in removing.stet.
 
 import ../proofs/fraction { Fraction }
-import ./side { Side, is_within }
+import ./side { Side }
 import ./span { Span }
-
-pub spec fn covers(span: Span, time: Fraction, side: Side) -> Bool {
-  is_within(span.start.value(), span.end.value(), time, side)
-}
 
 pub spec fn is_covered(spans: [Span], time: Fraction, side: Side) -> Bool {
   opaque
 
-  any span in spans { covers(span, time, side) }
+  any span in spans { span.covers(time, side) }
 }
 
 // Whether none is empty, and each ends before any later one starts.
@@ -49,7 +45,7 @@ fn add_latest(edit apart: List<Span>, span: Span) {
   proved require are_apart(apart)
   claim are_apart(apart)
   claim every time: Fraction, side: Side {
-    is_covered(apart, time, side) == (is_covered(old apart, time, side) or covers(span, time, side))
+    is_covered(apart, time, side) == (is_covered(old apart, time, side) or span.covers(time, side))
   }
 
   if span.is_empty() { return }
@@ -64,7 +60,7 @@ fn add_latest(edit apart: List<Span>, span: Span) {
     spec before = apart
     apart[apart.size - 1] = Span.between(last.start, span.end)
     prove every time: Fraction, side: Side {
-      is_covered(apart, time, side) == (is_covered(before, time, side) or covers(span, time, side))
+      is_covered(apart, time, side) == (is_covered(before, time, side) or span.covers(time, side))
     } by {
       prove identical(apart[..apart.size - 1], before[..before.size - 1])
       last_or_others_cover(before, time, side)
@@ -76,6 +72,5 @@ fn add_latest(edit apart: List<Span>, span: Span) {
 proof fn last_or_others_cover(spans: [Span], time: Fraction, side: Side) {
   require spans.size > 0
   claim is_covered(spans, time, side)
-    == (is_covered(spans[..spans.size - 1], time, side)
-      or covers(spans[spans.size - 1], time, side))
+    == (is_covered(spans[..spans.size - 1], time, side) or spans[spans.size - 1].covers(time, side))
 }

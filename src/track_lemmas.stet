@@ -228,10 +228,13 @@ proof fn moving_shifts_what_plays(
   }
 }
 
-proof fn removing_regroups(start: Fraction, end: Fraction, time: Fraction, side: Side) {
-  claim time.minus(start.minus(end)) == time.plus(end.minus(start))
-  claim is_past(end, time.plus(end.minus(start)), side) == is_past(start, time, side)
-  claim if start.order(end) == 0 { time.plus(end.minus(start)) == time }
+proof fn removing_regroups(span: Span, time: Fraction, side: Side) {
+  spec start = span.start.value()
+  spec end = span.end.value()
+
+  claim time.minus(start.minus(end)) == time.plus(span.duration())
+  claim is_past(end, time.plus(span.duration()), side) == is_past(start, time, side)
+  claim if start.order(end) == 0 { time.plus(span.duration()) == time }
 
   agree(raw(time).minus(raw(start).minus(raw(end))), raw(time).plus(raw(end).minus(raw(start))))
   agree(raw(end).plus(raw(start).minus(raw(end))), raw(start))
