@@ -165,3 +165,9 @@ pub proof fn adding_a_difference(a: Fraction, b: Fraction) {
 
   agree(raw(a).plus(raw(b).minus(raw(a))), raw(b))
 }
+
+pub proof fn subtracting_from_a_sum(a: Fraction, b: Fraction) {
+  claim a.plus(b).minus(a) == b
+
+  agree(raw(a).plus(raw(b)).minus(raw(a)), raw(b))
+}

@@ -22,9 +22,9 @@ pub proof fn reaches(start: Fraction, first: Fraction, speed: Fraction, goal: Fr
   claim along(start, first, speed, start.plus(goal.minus(first).over(speed))) == goal
 
   wait = goal.minus(first).over(speed)
-  agree(raw(start).plus(raw(wait)).minus(raw(start)), raw(wait))
+  algebra.subtracting_from_a_sum(start, wait)
   algebra.scaling_is_undone(goal.minus(first), speed)
-  agree(raw(first).plus(raw(goal).minus(raw(first))), raw(goal))
+  algebra.adding_a_difference(first, goal)
 }
 
 // Any point of a line will do as its start.

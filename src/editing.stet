@@ -117,7 +117,7 @@ pub fn Track.insert(edit self, take clip: Clip, at: Instant) {
       }
   }
 
-  proof agree(raw(start).plus(raw(length)).minus(raw(start)), raw(length))
+  proof algebra.subtracting_from_a_sum(start, length)
   placed = PlacedClip(clip, at)
   @cut(at)
   var shift = Shift(from: at, to: placed.span.end)
@@ -154,10 +154,7 @@ fn Track.move_by(edit self, edit shift: Shift, from: Instant) {
   claim is_shifted(old @clips, @clips, from.value(), to)
   claim identical(shift.offset, offset)
 
-  proof agree(
-    raw(from.value()).plus(raw(offset.value())).minus(raw(from.value())),
-    raw(offset.value()),
-  )
+  proof algebra.subtracting_from_a_sum(from.value(), offset.value())
   first = @count_ended(from, :just_after)
   spec before = @clips
   for i in first..@clips.size {

@@ -143,7 +143,7 @@ proof fn moving_puts_it_in_place(
 
   claim is_in_final_place(before, moved, spans, index + 1)
 
-  agree(raw(from).plus(raw(offset)).minus(raw(from)), raw(offset))
+  algebra.subtracting_from_a_sum(from, offset)
   prove every time: Fraction, side: Side {
     played_by(moved, time, side) == played_by(section, time.plus(total), side)
   } by {

@@ -68,7 +68,7 @@ pub fn Retiming.place(from: Instant, to: Instant, take speed: Ratio = Ratio.from
 
   if speed.sign() == 0 { fail ZeroSpeed {} }
   scaled = Length { seconds: from.since_zero.seconds.over(speed) }
-  proof agree(raw(scaled.value()).plus(raw(to.value()).minus(raw(scaled.value()))), raw(to.value()))
+  proof algebra.adding_a_difference(scaled.value(), to.value())
   proof placing_regroups(from.value(), to.value(), speed.value())
   Retiming { speed, offset: to.since_zero.minus(scaled) }
 }

@@ -38,7 +38,7 @@ proof fn moving_keeps_order(
   claim is_in_order(after)
 
   offset = to.minus(from)
-  agree(raw(from).plus(raw(to).minus(raw(from))), raw(to))
+  algebra.adding_a_difference(from, to)
   prove every i in first..after.size { to.at_most(after[i].start()) } by {
     algebra.adding_keeps_order(from, before[i].start(), offset)
   }
@@ -211,7 +211,7 @@ proof fn moving_shifts_what_plays(
       }
   } by {
     offset = to.minus(from)
-    agree(raw(from).plus(raw(to).minus(raw(from))), raw(to))
+    algebra.adding_a_difference(from, to)
     moving_keeps_sides(from, offset, time, side)
     then = if is_past(to, time, side) { time.minus(offset) } else { time }
     just_one_plays(before, then, side)
@@ -237,7 +237,7 @@ proof fn removing_regroups(span: Span, time: Fraction, side: Side) {
   claim if start.order(end) == 0 { time.plus(span.duration()) == time }
 
   agree(raw(time).minus(raw(start).minus(raw(end))), raw(time).plus(raw(end).minus(raw(start))))
-  agree(raw(end).plus(raw(start).minus(raw(end))), raw(start))
+  algebra.adding_a_difference(end, start)
   moving_keeps_sides(end, start.minus(end), time, side)
   fraction.lowest_terms_are_unique(start, end)
   agree(raw(time).plus(raw(end).minus(raw(end))), raw(time))
