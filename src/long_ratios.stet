@@ -3,9 +3,21 @@
 
 part of ratio
 
-// Up to this many bits in a denominator, it's quicker just to multiply.
-const short_bits = 2048
+// Up to this many bits in a denominator, it's quicker just to compare the cross products.
+const max_bits_to_multiply = 2048
+
+// How many of a longer denominator's bits are compared.
 const leading_bits = 128
+
+// Compares two long ratios without multiplying them, which takes far longer than reading them. It's
+// none if either is short, or if they differ by too little for their leading bits to show.
+fn Ratio.compare_long(self, other: Ratio) -> Int? {
+  claim if result is some(order) { order == @value().order(other.value()) }
+
+  are_long = @is_longer_than(max_bits_to_multiply) and other.is_longer_than(max_bits_to_multiply)
+  if not are_long { return none }
+  if self == other { 0 } else { @compare_roughly(other) }
+}
 
 // Whether the denominator is too large for an Int, and for so many bits.
 internal fn Ratio.is_longer_than(self, bits: Size) -> Bool {

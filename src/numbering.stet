@@ -48,7 +48,7 @@ pub fn Numbering.of_rate(rate: Rate, drop_frame: Bool) -> Numbering? {
 const speedup = Ratio(1001, 1000)
 
 fn whole_frames(rate: Ratio) -> FramesPerSecond? {
-  if rate.bottom.to_int() == 1 { FramesPerSecond.of(try rate.top.to_int()) } else { none }
+  if rate.is_whole() { FramesPerSecond.of(try rate.top.to_int()) } else { none }
 }
 
 // How many frames there are in a minute that skips labels, in ten minutes and in an hour.

@@ -22,7 +22,7 @@ pub Ratio is Shown, FromText {
   fn text(self) -> Text {
     claim result == written(@value())
 
-    if @bottom == Whole(1) { "{@top}" } else { "{@top}/{@bottom}" }
+    if @is_whole() { "{@top}" } else { "{@top}/{@bottom}" }
   }
 
   fn read(text: Str) -> Ratio? {
@@ -115,6 +115,8 @@ fn cancel(top: Whole, bottom: Whole) -> Canceled {
   claim result.factor.value() > 0 and result.bottom.value() > 0
   claim divisors.gcd(result.top.value(), result.bottom.value()) == 1
 
+  // Every count has a bottom of 1, and `gcd` would spend a division on finding that nothing
+  // cancels.
   factor = if bottom.to_int() == 1 { Whole(1) } else { top.gcd(bottom) }
   if factor.to_int() == 1 {
     return Canceled { top: copy top, bottom: copy bottom, factor }
@@ -141,6 +143,12 @@ pub fn Ratio.denominator(self) -> big.Integer {
   @bottom.to_big()
 }
 
+internal fn Ratio.is_whole(self) -> Bool {
+  claim result == @value().is_integer()
+
+  @bottom.to_int() == 1
+}
+
 // Returns -1, 0 or 1.
 pub fn Ratio.sign(self) -> Int {
   claim result == @value().order(integer(0))
@@ -152,20 +160,27 @@ pub fn Ratio.sign(self) -> Int {
 pub fn Ratio.compare(self, other: Ratio) -> Int {
   claim result == @value().order(other.value())
 
-  if @top.to_int() is some(a)
-      and @bottom.to_int() is some(b)
-      and other.top.to_int() is some(c)
-      and other.bottom.to_int() is some(d) {
-    return Int((i128(a) * d - i128(c) * b).sign())
-  }
+  // The first two are only for speed, and each gives none for ratios that it can't settle. Chaining
+  // them with `else` made comparing small ratios a fifth slower.
+  if @compare_small(other) is some(order) { return order }
+  if @compare_long(other) is some(order) { return order }
+  @compare_cross_products(other)
+}
 
-  // Multiplying two long numbers takes far longer than reading them.
-  if @is_longer_than(short_bits) and other.is_longer_than(short_bits) {
-    if self == other { return 0 }
-    if @compare_roughly(other) is some(order) { return order }
-  }
+fn Ratio.compare_cross_products(self, other: Ratio) -> Int {
+  claim result == @value().order(other.value())
 
   @top.times(other.bottom).minus(other.top.times(@bottom)).sign()
+}
+
+// Compares ratios of Ints, which most are. Their cross products always fit an i128, so this doesn't
+// have to test for overflow or allocate, as arithmetic on Wholes would.
+fn Ratio.compare_small(self, other: Ratio) -> Int? {
+  claim if result is some(order) { order == @value().order(other.value()) }
+
+  (a, b) = (try @top.to_int(), try @bottom.to_int())
+  (c, d) = (try other.top.to_int(), try other.bottom.to_int())
+  Int((i128(a) * d - i128(c) * b).sign())
 }
 
 pub fn Ratio.plus(self, other: Ratio) -> Ratio {

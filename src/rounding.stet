@@ -67,7 +67,7 @@ internal fn exact_count(ticks: Ratio) -> Int fails Inexact | TooLarge {
   claim succeeds == (ticks.value().is_integer() and fits_int(ticks.value().top))
   claim if succeeds { integer(result) == ticks.value() }
 
-  if ticks.bottom.to_int() != 1 { fail Inexact { ticks } }
+  if not ticks.is_whole() { fail Inexact { ticks } }
   to_count(ticks.top)
 }
 

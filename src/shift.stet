@@ -15,9 +15,9 @@ pub type Shift { pub readonly offset: Length, from: Instant, to: Instant }
   claim @to.value() == @from.value().plus(@offset.value())
 
 // Up to this many bits in a denominator, it's quicker just to add the offset.
-const short_bits = 128
+const max_bits_to_add = 128
 
-fn is_long(length: Length) -> Bool { length.seconds.is_longer_than(short_bits) }
+fn is_long(length: Length) -> Bool { length.seconds.is_longer_than(max_bits_to_add) }
 
 pub fn Shift.new(take from: Instant, take to: Instant) -> Shift {
   claim result.offset.value() == to.value().minus(from.value())
