@@ -250,9 +250,9 @@ reading a timecode back cover just the ticks that fit an Int.
 - That the edits other than `cut` split clips only where they have to, and that pieces never
   rejoin. What plays after them is proved, but not how it's divided into clips.
 - Which edge `play_out` names when it fails.
-- That tracks are quick. test/loggers_year.stet times appending, `play_out` and `at_tick` on 100,000
-  clips at one rate, and test/long_jobs.stet times the pauses and the year of measured rates above.
-  test/long_moves.stet times inserts and removes on drawn tracks of measured rates, and
+- That tracks are quick. test/many_clips.stet times appending, `play_out` and `at_tick` on 100,000
+  clips at one rate, and test/full_size_jobs.stet times the pauses and the year of measured rates.
+  test/drawn_tracks.stet times inserts and removes on drawn tracks of measured rates, and
   test/old_track.stet times each call on a short track whose times have a million digits.
 - How the other types print, and the failures' messages, including the limit that JSON's gives.
 - That the package works inside another project. test/importer.sh adds it to a new one, and runs the

@@ -4,7 +4,7 @@
 
 import big
 import timebase { Instant, Length, Rate, Ratio, Track }
-import ./jobs { audio, check, recording }
+import ./helpers { audio_clock, check, recording }
 
 type Call = append | overwrite | insert | cut | lift | remove | remove_all | at | at_tick | play_out
 
@@ -48,8 +48,8 @@ fn main() {
         :remove => track.remove(aged.clips[0].span)
         :remove_all => track.remove_all([aged.clips[2].span, aged.clips[0].span])
         :at => return check(track.at(inside) is not none, "what's playing")
-        :at_tick => return check(track.at_tick(audio, 72_000) is not none, "what's showing")
-        :play_out => return check(track.play_out(audio).size == 4, "the number of segments")
+        :at_tick => return check(track.at_tick(audio_clock, 72_000) is not none, "what's showing")
+        :play_out => return check(track.play_out(audio_clock).size == 4, "the number of segments")
       }
 
       check(track != aged, "the track after {call}")

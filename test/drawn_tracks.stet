@@ -1,9 +1,9 @@
-// Moves clips by a time that's as long, in digits, as their own. The tracks are drawn with the
-// things that could each make that slow again: gaps, changes of speed, and cuts at round times.
+// Times edits that move clips by a time with as many digits as their own. The tracks are drawn with
+// the things that could each make that slow again: gaps, changes of speed, and cuts at round times.
 
 import random
 import timebase { Clip, Instant, Length, Rate, Ratio, Span, Track }
-import ./jobs { audio, check, recording, within_ten_seconds }
+import ./helpers { audio_clock, check, recording, within_ten_seconds }
 
 table Shape          | clips: Int | rates: Int {
   end_to_end         | 4000       | 1_000_000
@@ -15,7 +15,7 @@ table Shape          | clips: Int | rates: Int {
 
 type Move = remove_the_start | remove_the_middle | remove_from_a_round_time | insert
 
-fn seconds(count: Int) -> Instant { Instant(count, Rate(1)) }
+fn whole_second(count: Int) -> Instant { Instant(count, Rate(1)) }
 
 fn drawn_track(shape: Shape, edit rng: random.Rng) -> Track {
   var track = Track(), end = Instant.zero()
@@ -27,7 +27,7 @@ fn drawn_track(shape: Shape, edit rng: random.Rng) -> Track {
     if start == end { track.append(clip) } else { track.overwrite(clip, start) }
     end = start.plus(clip.length())
     if shape is :cut_at_round_times and rng.below(4) == 0 {
-      track.cut(seconds(end.round(Rate(1), :floor).count))
+      track.cut(whole_second(end.round(Rate(1), :floor).count))
     }
   }
 
@@ -40,12 +40,16 @@ fn check_move(before: Track, move: Move, edit rng: random.Rng) {
   last = before.clips[before.clips.size / 3 + rng.below(100)].span.end
   span = match move {
     :remove_the_start => Span(Instant.zero(), last)
-    :remove_from_a_round_time => Span(seconds(5), last)
+    :remove_from_a_round_time => Span(whole_second(5), last)
     :remove_the_middle | :insert => Span(first, last)
   }
 
   var track = copy before
-  if move is :insert { track.insert(Clip("new", audio, span), first) } else { track.remove(span) }
+  if move is :insert {
+    track.insert(Clip("new", audio_clock, span), first)
+  } else {
+    track.remove(span)
+  }
 
   (shorter, longer) = if move is :insert {
     (end_of(before), end_of(track))
@@ -60,7 +64,7 @@ fn check_move(before: Track, move: Move, edit rng: random.Rng) {
 fn check_thinning(before: Track, edit rng: random.Rng) {
   var spans = List<Span>(), end = end_of(before)
   for placed in before.clips[..before.clips.size - 1].first_items(5000) {
-    // A piece that was cut at a round time has a long length, and adding those up is slow.
+    // A piece that was cut at a round time has a length of many digits, which is slow to add.
     is_whole = placed.clip.source == placed.clip.clock.span(0, 48_000)
     if not is_whole or rng.below(2) == 0 { continue }
 

@@ -1,8 +1,12 @@
 // What the timed scripts in this folder share.
+//
+// test/ is for scripts, which `stet test --scripts` runs. They check what an ordinary test can't,
+// such as how long a built program takes. Tests of the public calls' answers go in tests/.
 
 import timebase { Clip, Rate, TickClock }
 
-pub const audio = TickClock(Rate(48_000))
+pub const audio_clock = TickClock(Rate(48_000))
+pub const ntsc_clock = TickClock(Rate(30_000, 1001))
 
 pub data Wrong { what: Text }
 
