@@ -1,7 +1,5 @@
+import ../tests/helpers { audio, ntsc }
 import ./ratio { Ratio }
-
-const ntsc = Rate(30_000, 1001)
-const audio = Rate(48_000)
 
 test "instants compare and move across rates" {
   expect Instant(5, ntsc) == Instant(8008, audio)

@@ -1,6 +1,4 @@
-const film = Rate(24)
-const ntsc = Rate(30_000, 1001)
-const audio = Rate(48_000)
+import ../tests/helpers { audio, film, ntsc }
 
 test "lengths compare across rates" {
   expect Length(24, film) == Length(48_000, audio)

@@ -1,25 +1,22 @@
+import ../tests/helpers { audio, film, seconds }
 import ./rate { Rate }
 
-const film = Rate(24)
-const audio = Rate(48_000)
-
-fn second(n: Int) -> Instant { Instant(n, Rate(1)) }
-fn seconds(start: Int, end: Int) -> Span { Span(second(start), second(end)) }
+fn span_of(start: Int, end: Int) -> Span { Span(seconds(start), seconds(end)) }
 
 test "the order of an offset and a speed change matters" {
   later = Retiming.shift(Length(240, film))
   double = Retiming.at_speed(Ratio(2, 1))
-  expect later.then(double).instant(second(4)) == second(7)
-  expect double.then(later).instant(second(4)) == second(12)
+  expect later.then(double).instant(seconds(4)) == seconds(7)
+  expect double.then(later).instant(seconds(4)) == seconds(12)
   expect "{later.then(double)}" == "speed 2, then offset 5s"
 }
 
 test "a clip is placed on a timeline, and the timeline leads back to the source" {
-  clip = Retiming.place(second(60), second(10), Ratio(1, 2))
-  expect clip.span(seconds(60, 63)) == seconds(10, 16)
+  clip = Retiming.place(seconds(60), seconds(10), Ratio(1, 2))
+  expect clip.span(span_of(60, 63)) == span_of(10, 16)
   expect clip.length(Length(1, film)) == Length(2, film)
-  expect clip.inverse().instant(second(12)) == second(61)
-  expect Retiming.place(second(60), second(10)) == Retiming.shift(Length(-50, Rate(1)))
+  expect clip.inverse().instant(seconds(12)) == seconds(61)
+  expect Retiming.place(seconds(60), seconds(10)) == Retiming.shift(Length(-50, Rate(1)))
 }
 
 test "a pull-down and a pull-up cancel exactly" {
@@ -29,19 +26,19 @@ test "a pull-down and a pull-up cancel exactly" {
 }
 
 test "a negative speed plays in reverse" {
-  backward = Retiming.place(second(5), second(0), Ratio(-1, 1))
-  expect backward.span(seconds(4, 5)) == seconds(0, 1)
-  expect backward.span(seconds(2, 4)) == seconds(1, 3)
+  backward = Retiming.place(seconds(5), seconds(0), Ratio(-1, 1))
+  expect backward.span(span_of(4, 5)) == span_of(0, 1)
+  expect backward.span(span_of(2, 4)) == span_of(1, 3)
   expect backward.length(Length(1, audio)) == Length(-1, audio)
-  expect backward.clock(TickClock(film)).instant(-96) == second(1)
+  expect backward.clock(TickClock(film)).instant(-96) == seconds(1)
 }
 
 test "in reverse, a cut that's halfway between two ticks still goes to the later one" {
-  backward = Retiming.place(second(7), second(0), Ratio(-2, 1))
-  snapped = [seconds(0, 2), seconds(2, 6), seconds(6, 6), seconds(6, 10)].map(
+  backward = Retiming.place(seconds(7), seconds(0), Ratio(-2, 1))
+  snapped = [span_of(0, 2), span_of(2, 6), span_of(6, 6), span_of(6, 10)].map(
     span => TickClock(Rate(1)).snap_nearest(backward.span(span)).span
   )
-  expect snapped == [seconds(3, 4), seconds(1, 3), seconds(1, 1), seconds(-1, 1)]
+  expect snapped == [span_of(3, 4), span_of(1, 3), span_of(1, 1), span_of(-1, 1)]
 }
 
 test "in reverse, a frame is found by its span, since its instant leads to the frame after" {
@@ -54,7 +51,7 @@ test "in reverse, a frame is found by its span, since its instant leads to the f
 
 test "a speed can't be zero" {
   expect Retiming.at_speed(Ratio(0, 1)) fails ZeroSpeed {}
-  expect Retiming.place(second(1), second(2), Ratio(0, 1)) fails ZeroSpeed {}
+  expect Retiming.place(seconds(1), seconds(2), Ratio(0, 1)) fails ZeroSpeed {}
 }
 
 test "a long chain can be undone, after its numbers have outgrown an Int" {

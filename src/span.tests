@@ -1,5 +1,4 @@
-const ntsc = Rate(30_000, 1001)
-const audio = Rate(48_000)
+import ../tests/helpers { audio, ntsc }
 
 fn frames(start: Int, end: Int) -> Span { Span.from_counts(start, end, ntsc) }
 fn samples(start: Int, end: Int) -> Span { Span.from_counts(start, end, audio) }

@@ -1,4 +1,4 @@
-const audio = Rate(48_000)
+import ../tests/helpers { audio, film_clock }
 
 // A 25 fps camera that was started 100 samples after the recorder.
 const camera = TickClock(Rate(25), Instant(100, audio))
@@ -103,12 +103,11 @@ test "NTSC video and 48 kHz audio tick together every five frames" {
 }
 
 test "clocks that started apart may tick together later, or never" {
-  film = TickClock(Rate(24))
-  expect film.next_tick_with(TickClock(Rate(25), Instant(1, Rate(600))), Instant.zero())
-    == film.instant(1)
-  expect film.shared_with(TickClock(Rate(25), Instant(-1, Rate(600))))
-    == TickClock(Rate(1), film.instant(23))
-  expect film.next_tick_with(camera, Instant.zero()) is none
+  expect film_clock.next_tick_with(TickClock(Rate(25), Instant(1, Rate(600))), Instant.zero())
+    == film_clock.instant(1)
+  expect film_clock.shared_with(TickClock(Rate(25), Instant(-1, Rate(600))))
+    == TickClock(Rate(1), film_clock.instant(23))
+  expect film_clock.next_tick_with(camera, Instant.zero()) is none
   expect camera.shared_with(TickClock(Rate(25))) is none
   expect camera.shared_with(camera) == camera
 }

@@ -2,9 +2,7 @@
 // that equal keys hash alike, so these use real Maps.
 
 import timebase { Instant, Length, Rate, Ratio, Retiming, Span, TickClock }
-
-const ntsc = Rate(30_000, 1001)
-const audio = Rate(48_000)
+import ./helpers { audio, ntsc }
 
 type Positive = Int where it > 0
 

@@ -2,8 +2,7 @@
 // Each call that puts a time on a tick belongs here.
 
 import timebase { Clip, Instant, Rate, Ratio, Rounding, Span, TickClock, Track }
-
-const ntsc = Rate(30_000, 1001)
+import ./helpers { ntsc }
 
 // Two different instants in one frame, in 256ths of it.
 data Pair { origin: i32, frame: i32, first: u8, second: u8 } where first != second

@@ -7,8 +7,7 @@ import timebase {
 }
 import bytes { Bytes }
 import json { Json }
-
-const film = Rate(24)
+import ./helpers { film, ntsc }
 
 fn frame(n: Int) -> Instant { Instant(n, film) }
 fn lasting(n: Int) -> Length { Length(n, film) }
@@ -84,7 +83,6 @@ test "each failure can be caught by its name, and says what's wrong" {
 data Marker is Json, Bytes { seconds: Ratio, rate: Ratio }
 
 test "a time and a rate are saved by their ratios" {
-  ntsc = Rate(30_000, 1001)
   marker = Marker { seconds: Instant(-1, ntsc).since_zero.seconds, rate: ntsc.per_second }
   expect json.encode(marker) == `{"seconds":"-1001/30000","rate":"30000/1001"}`
   expect Ratio.parse("-1001/30000") == marker.seconds
