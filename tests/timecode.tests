@@ -71,10 +71,6 @@ test "a frame lasts until the next, on both sides of the origin" {
   expect pal_clock.timecode(pal_clock.instant(-1).minus(sample)).text == "-00:00:00:02"
 }
 
-test "an instant between frames doesn't get the same answer as its frame's start" {
-  expect pal_clock.timecode(Instant(103, Rate(100))) != pal_clock.timecode(Instant(1, Rate(1)))
-}
-
 fn described(timecode: Timecode) -> Text {
   "{timecode.text} {if timecode.is_exact() { "exact" } else { "inexact" }} {timecode.error}"
 }

@@ -1,5 +1,6 @@
-// Compares timecode with a plain model that's written from the ticket. The model goes through the
-// labels in order, and gives each one that isn't skipped to the next frame.
+// Compares timecode with a plain model, which follows the rules for timecode in README.md and
+// NOTES.md, and shares no code with Numbering. The model goes through the labels in order, and
+// gives each one that isn't skipped to the next frame.
 
 import timebase { Instant, InvalidTimecode, Length, Rate, Ratio, TickClock, TooLarge }
 

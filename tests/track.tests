@@ -100,23 +100,25 @@ test "playing out fails with the first edge that doesn't fit an Int" {
     and "{e.count}" == "18446744073709551614"
 }
 
-// What the ticks from `first` to `last` show.
-fn shown(track: Track, clock: TickClock, first: Int, last: Int) -> Text {
+// A word for each tick from `first` to `last`, which is "-" if the tick shows nothing.
+fn for_ticks(
+  track: Track,
+  clock: TickClock,
+  first: Int,
+  last: Int,
+  word: fn(Showing) -> Text,
+) -> Text {
   List
-    .filled_by(last - first + 1, n => {
-      showing = track.at_tick(clock, first + n) else return "-"
-      "{showing.placed.clip.name}{showing.source_tick}"
-    })
+    .filled_by(last - first + 1, n => track.at_tick(clock, first + n).map(word) else "-")
     .join(" ")
 }
 
+fn shown(track: Track, clock: TickClock, first: Int, last: Int) -> Text {
+  for_ticks(track, clock, first, last, it => "{it.placed.clip.name}{it.source_tick}")
+}
+
 fn errors(track: Track, clock: TickClock, first: Int, last: Int) -> Text {
-  List
-    .filled_by(last - first + 1, n => {
-      showing = track.at_tick(clock, first + n) else return "-"
-      "{showing.error}"
-    })
-    .join(" ")
+  for_ticks(track, clock, first, last, it => "{it.error}")
 }
 
 test "a reversed clip shows just its own frames" {

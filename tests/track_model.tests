@@ -1,5 +1,6 @@
-// Compares a track with a strip of film that's written from the ticket. The strip is a row of short
-// cells, each of which knows what it plays, so an edit just pastes, blanks or shifts cells.
+// Compares a track with a strip of film, which follows the rules for tracks in README.md and
+// NOTES.md, and shares no code with Track. The strip is a row of short cells, each of which knows
+// what it plays, so an edit just pastes, blanks or shifts cells.
 
 import timebase { Clip, Instant, Length, Rate, Ratio, Span, TickClock, Track }
 
