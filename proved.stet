@@ -111,17 +111,26 @@ pub proof fn a_ratio_reads_back_from_bytes(ratio: Ratio) {
 }
 
 // A function's own claims take its arguments as given, so they'd hold with any defaults.
-pub fn the_defaults_change_nothing(ticks: Int, from: Instant, to: Instant) -> Bool {
+pub fn a_rate_is_per_second_by_default(ticks: Int) -> Bool {
   proved require ticks > 0
   claim succeeds and result
 
-  rate = Rate(ticks)
-  rate.per_second.compare(Ratio.from_int(ticks)) == 0
-    and TickClock(rate).origin.compare(Instant.zero()) == 0
-    and Retiming.place(from, to).speed.compare(Ratio.from_int(1)) == 0
+  Rate(ticks).per_second.compare(Ratio.from_int(ticks)) == 0
 }
 
-pub fn a_clip_has_a_speed_of_one(name: Text, clock: TickClock, source: Span) -> Bool {
+pub fn a_clock_starts_at_zero_by_default(rate: Rate) -> Bool {
+  claim result
+
+  TickClock(rate).origin.compare(Instant.zero()) == 0
+}
+
+pub fn placing_has_a_speed_of_one_by_default(from: Instant, to: Instant) -> Bool {
+  claim succeeds and result
+
+  Retiming.place(from, to).speed.compare(Ratio.from_int(1)) == 0
+}
+
+pub fn a_clip_has_a_speed_of_one_by_default(name: Text, clock: TickClock, source: Span) -> Bool {
   claim if succeeds { result }
 
   Clip(name, clock, source).speed.compare(Ratio.from_int(1)) == 0
@@ -307,8 +316,8 @@ pub fn no_retimed_tick_is_lost_or_counted_twice(
     == times_counted(tick, clock.snap_nearest(retiming.span(whole)))
 }
 
-// A clip that's placed by its first instant to be shown starts right where the last one ended.
-pub fn a_placed_clip_follows_the_last(
+// If `Retiming.place` puts a span's first instant to be shown where another span ends, they touch.
+pub fn a_span_placed_at_the_end_of_another_follows_it(
   clock: TickClock,
   last: Span,
   source: Span,
@@ -465,6 +474,7 @@ pub fn a_timecode_reads_back_as_the_start_of_its_frame(
   clock.read_timecode(text).compare(clock.instant(frame)) == 0
 }
 
+// The text and the error lead back to the instant, so no two instants get the same answer.
 pub fn a_timecode_says_how_far_it_moved(
   clock: TickClock,
   instant: Instant,
@@ -480,27 +490,6 @@ pub fn a_timecode_says_how_far_it_moved(
   proof algebra.adding_a_difference(instant.value(), start.value())
   timecode.is_exact() == (start.compare(instant) == 0)
     and instant.plus(timecode.error).compare(start) == 0
-}
-
-// Whatever a timecode rounds away is still in its answer.
-pub fn a_timecode_hides_nothing(
-  clock: TickClock,
-  a: Instant,
-  b: Instant,
-  drop_frame: Bool,
-) -> Bool {
-  claim if succeeds { result }
-
-  (first, second) = (clock.timecode(a, drop_frame), clock.timecode(b, drop_frame))
-  proof {
-    (frame, other_frame) = (clock.tick_for(a, :floor), clock.tick_for(b, :floor))
-    clock.timecode_names_its_frame(first.text, frame, drop_frame)
-    clock.timecode_names_its_frame(second.text, other_frame, drop_frame)
-    algebra.subtracting_twice(clock.time_of(frame), a.value())
-    algebra.subtracting_twice(clock.time_of(frame), b.value())
-  }
-
-  first != second or a.compare(b) == 0
 }
 
 pub fn only_text_that_could_be_written_is_read(clock: TickClock, text: Str) -> Bool {

@@ -1,8 +1,12 @@
-// Instants, durations and spans counted in frames, samples or any rational rate.
+// Instants, durations and spans counted in frames, samples or any rational rate, with tracks of
+// clips and timecode built on them.
 //
 // Counts go in with their rates, and become exact times that compare and add whatever the rates
 // were. Nothing is rounded until a count is asked for, and then `count` fails if it wouldn't be
 // exact, and `round` and the snaps say how far they moved.
+//
+// A Track is edited without rounding, and played out on any clock. A TickClock writes and reads
+// timecode, and gives each one with its error.
 
 pub module
 
