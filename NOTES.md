@@ -28,6 +28,7 @@ None.
 
 ## Other rules
 - A rate's ticks and seconds both have to be positive. A speed may be negative, but not zero.
+- By default, a rate is per second, a clock starts at zero, and `place` and a clip have speed 1.
 - A span may be empty, but can't end before it starts.
 - There's a common rate for rates, `Rate.common`, and one for values, `common_rate`. One second of
   24 fps and one of 25 fps need 600 ticks a second as rates, and 1 as values. Two zeros have none,
@@ -37,12 +38,31 @@ None.
   between two, even if an Int can't number them. `snap_outward` gives an empty span between two
   ticks the whole tick around it.
 - If several edges of a snap or of `play_out` don't fit an Int, `TooLarge` holds the first's count.
+- The clock from `shared_with` ticks just when both do, and its origin is the first such tick at or
+  after the first clock's origin.
 - A retimed tick is a point. In reverse, a span's end becomes its start, and a clock's tick n
   becomes tick -n.
 - `Ratio.parse` refuses decimals such as "29.97", which nearly always stands for 30000/1001. Either
   half may have leading zeros or a sign, as in "1/-2", and a sign doesn't count as a digit.
 - In JSON a Ratio is a string, even if it's whole, so `"25"` is read and `25` is refused.
-- A clip's span may start or end between ticks, and names may repeat.
+- A clip's span may start or end between ticks, and names may repeat. With a negative speed, it
+  plays backward from its end. One with both an empty span and a zero speed is refused as empty.
 - A track's edits take any instant or span, even one before zero, in a gap or past the end. `remove`
   and `remove_all` move what follows by a span's whole length, whether or not anything played there.
+- A cut at an edge or where nothing plays changes nothing, and nor does clearing an empty span. A
+  clip's pieces keep its name, clock and speed.
 - The time before a track's first clip and after its last isn't a gap, even if it starts after zero.
+  `play_out` lists a clip or a gap even if it's too short to get a tick.
+- A source tick lasts until the next. Exactly between two, `at` gives the one that's about to play,
+  so in reverse the lower.
+- `at_tick` gives what plays just before the tick's middle. Its `error` is the tick's instant, less
+  the instant at which that source tick would begin to play if the clip were untrimmed.
+- A lookup is none where no clip plays, and fails only if its source tick doesn't fit an Int.
+- A timecode is hours, minutes, seconds and frames, and at 1000/1001 of a whole rate, its second has
+  that whole number of frames. Each field has two digits, except that hours never wrap, and take
+  more from 100 on. Frame -n is a minus sign and then the timecode of frame n.
+- Drop-frame skips labels, and never frames, and puts a semicolon before the frames. It skips the
+  first 2 labels of each minute but every tenth at 30000/1001, and the first 4 at 60000/1001.
+  Reading takes text with a semicolon anywhere as drop-frame.
+- A refused timecode blames the clock first (`NoTimecode`), then the text (`InvalidTimecode`), and
+  last a frame that doesn't fit an Int (`TooLarge`, whose message has all of the frame's digits).

@@ -1,5 +1,5 @@
-// Uses each name that README.md offers, from outside. The tests in src/ would still pass if one
-// were no longer public.
+// Uses the public types and calls from outside. The tests in src/ would still pass if one were no
+// longer public.
 
 import timebase {
   Clip, DivisionByZero, EmptyClip, EndsBeforeStart, Inexact, Instant, InvalidRate, Length, Rate,
