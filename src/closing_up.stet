@@ -97,7 +97,6 @@ pub proof fn moves_by_all_or_is_earlier(spans: [Span], count: Int, time: Fractio
   if count > 0 {
     moves_by_all_or_is_earlier(spans, count - 1, time, side)
     one_more_span(spans, count - 1, time, side)
-    edges_pass_in_order(spans, count - 1)
   }
 }
 

@@ -49,6 +49,7 @@ proof fn moving_keeps_order(
     algebra.adding_keeps_order(before[i].end(), before[j].start(), offset)
   }
 
+  // The clips that stayed end by `to`, and those that moved start from there.
   prove every j in first..after.size {
     every i in 0..first { after[i].end().at_most(after[j].start()) }
   } by {
